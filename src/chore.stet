@@ -1,0 +1,94 @@
+// One chore: what its owner asked for, how its runs have gone, and how late it is.
+import time
+
+// A line for sh. The system can't pass a NUL byte to a program.
+pub type ShellLine = Text
+  where not it.is_blank(), "can't be blank", not it.has(0), "can't hold a NUL"
+
+pub type Period = time.Seconds where it >= 1s, "has to be at least 1s"
+pub type Grace = time.Seconds where it >= 0s, "can't be negative"
+
+pub data Definition {
+  command: ShellLine,
+  period: Period,
+  grace: Grace,
+  checks: List<ShellLine> = [],
+}
+
+// How a run or a check ended.
+pub type Ending = exited(Int) | killed(signal: Int) | timed_out | not_started(reason: Text)
+
+// `output` is the end of what the command printed.
+pub data Outcome { at: Moment, ending: Ending, output: Text = "" }
+
+pub fn Outcome.is_success(self) -> Bool {
+  claim result == (@ending == :exited(0))
+
+  @ending is :exited(0)
+}
+
+// The runs that have failed since the last one that succeeded.
+pub data Failures { count: Int, latest: Outcome } where count >= 1
+
+pub type Chore {
+  pub readonly definition: Definition,
+  pub readonly added: Moment,
+  pub readonly last_success: Moment? = none,
+  pub readonly failures: Failures? = none,
+}
+
+const first_retry_delay = 5m
+const max_retry_delay = 24h
+
+pub fn Chore.new(take definition: Definition, now: Moment) -> Chore {
+  Chore { definition, added: now }
+}
+
+// Returns how long the chore has been due, which is negative if it isn't due yet. Missed periods
+// aren't counted anywhere, so there's no backlog to work off.
+pub fn Chore.overdue(self, now: Moment) -> Duration {
+  // It's due once a whole period has passed since its last success, or at once if it has had none.
+  claim if @last_success is some(at) { (result >= 0s) == (now - at >= @definition.period) }
+  claim if @last_success is none { (result >= 0s) == (now >= @added) }
+
+  if @last_success is some(at) { now - at - @definition.period } else { now - @added }
+}
+
+// Returns how much longer the chore has to rest after a failed run, or none if it needn't. Without
+// a rest, a broken chore would stay the most overdue one, and nothing else would ever run.
+pub fn Chore.rest_left(self, now: Moment) -> Duration? {
+  // Failing never puts a chore off for more than a day, or for more than its period.
+  claim if result is not none {
+    @failures is some(failures) and now - failures.latest.at < min(@definition.period, 24h)
+  }
+
+  failures = try @failures
+  delay = min(retry_delay(failures.count), @definition.period)
+  rested = now - failures.latest.at
+  if rested < delay { delay - rested } else { none }
+}
+
+fn retry_delay(failure_count: Int) -> Duration {
+  var delay = first_retry_delay
+  for _ in 1..failure_count {
+    if delay >= max_retry_delay { break }
+    delay = delay * 2
+  }
+
+  min(delay, max_retry_delay)
+}
+
+pub fn Chore.record_run(edit self, take outcome: Outcome) {
+  // Only a successful run resets the chore's age.
+  claim @last_success
+    == if outcome.ending == :exited(0) { some(outcome.at) } else { old @last_success }
+  claim @added == old @added and @definition == old @definition
+
+  if outcome.is_success() {
+    @last_success = outcome.at
+    @failures = none
+  } else {
+    count = (@failures?.count else 0) + 1
+    @failures = Failures { count, latest: outcome }
+  }
+}
