@@ -1,5 +1,6 @@
-// Decides which chore goes next, and why each of the others has to wait. It uses no ports.
-import ./chore { Chore }
+// Decides which command starts next, and why each of the other chores has to wait. It uses no
+// ports.
+import ./chore { Chore, Definition, Outcome, ShellLine }
 import ./load { Load }
 
 pub type Name = Text where is_name(it), "has to be letters, digits, dots, dashes and underscores"
@@ -13,42 +14,68 @@ pub type Chores = Map<Name, Chore>
 
 pub data Conditions { now: Moment, load: Load }
 
-// What keeps a chore from starting, even if nothing else is running.
-pub type Obstacle = not_due(due_in: Duration) | resting(left: Duration) | load(grace_left: Duration)
+pub data FailedCheck { command: ShellLine, outcome: Outcome }
 
-pub type Schedule { pub readonly chores: Chores }
+// What keeps a chore from starting, even if nothing else is running.
+pub type Obstacle =
+  | not_due(due_in: Duration)
+  | resting(left: Duration)
+  | load(grace_left: Duration)
+  | check(FailedCheck)
+
+pub type Activity =
+  | idle
+  | checking(name: Name, check: ShellLine)
+  | between_checks(name: Name)
+  | running(name: Name, since: Moment)
+
+// Whether a command has been launched, and hasn't been reported to `finish` yet.
+pub table has_command(activity: Activity) -> Bool {
+  :idle or :between_checks(_)       => false
+  :checking(_, _) or :running(_, _) => true
+}
+
+// A command for the daemon to start.
+pub type Launch = check(ShellLine) | run(name: Name, definition: Definition)
+
+pub type Schedule {
+  pub readonly chores: Chores,
+  pub readonly activity: Activity = :idle,
+  // The checks that have passed in the present attempt to start a chore.
+  pub readonly passed: Set<ShellLine> = Set(),
+  // These chores sit out the rest of the round, so that the less overdue ones get a turn.
+  pub readonly failed_checks: Map<Name, FailedCheck> = Map(),
+}
+  // A pass isn't kept for a later attempt.
+  claim @activity is :checking(_, _) | :between_checks(_) or @passed.is_empty()
 
 pub fn Schedule.new(take chores: Chores) -> Schedule { Schedule { chores } }
 
-pub fn Schedule.obstacle(self, chore: Chore, conditions: Conditions) -> Obstacle? {
+pub fn Schedule.obstacle(self, name: Name, chore: Chore, conditions: Conditions) -> Obstacle? {
   spec lateness = chore.overdue(conditions.now)
-
-  // A chore is ready if it's due, isn't resting, and either the load is low or its grace has
-  // passed.
-  claim (result is none)
-    == (lateness >= 0s
-      and chore.rest_left(conditions.now) is none
-      and (conditions.load is :low or lateness >= chore.definition.grace))
+  spec is_due = lateness >= 0s and chore.rest_left(conditions.now) is none
+  spec load_allows = conditions.load is :low or lateness >= chore.definition.grace
+  claim (result is none) == (is_due and load_allows and not @failed_checks.has(name))
 
   overdue = chore.overdue(conditions.now)
   if overdue < 0s { return :not_due(-overdue) }
   if chore.rest_left(conditions.now) is some(left) { return :resting(left) }
   grace_left = chore.definition.grace - overdue
   if grace_left > 0s and conditions.load is not :low { return :load(grace_left) }
-  none
+  :check(try @failed_checks.get(name))
 }
 
 // Returns the most overdue of the chores that have no obstacle. In a tie, the older entry wins.
 pub fn Schedule.next(self, conditions: Conditions) -> Name? {
   claim if result is none {
-    every _, chore in @chores { @obstacle(chore, conditions) is not none }
+    every name, chore in @chores { @obstacle(name, chore, conditions) is not none }
   }
 
   claim if result is some(chosen) {
     @chores.get(chosen) is some(first)
-      and @obstacle(first, conditions) is none
-      and every _, other in @chores {
-        if @obstacle(other, conditions) is none {
+      and @obstacle(chosen, first, conditions) is none
+      and every name, other in @chores {
+        if @obstacle(name, other, conditions) is none {
           other.overdue(conditions.now) <= first.overdue(conditions.now)
         }
       }
@@ -56,7 +83,7 @@ pub fn Schedule.next(self, conditions: Conditions) -> Name? {
 
   var best: Name? = none, best_overdue = 0s
   for name, chore in @chores {
-    if @obstacle(chore, conditions) is not none { continue }
+    if @obstacle(name, chore, conditions) is not none { continue }
     overdue = chore.overdue(conditions.now)
     if best is none or overdue > best_overdue {
       best = name
@@ -65,4 +92,83 @@ pub fn Schedule.next(self, conditions: Conditions) -> Name? {
   }
 
   best
+}
+
+// Returns the command to start now, if there is one. Its outcome has to be passed to `finish`.
+// The chore is chosen afresh after each check, since the load may have risen in the meantime.
+pub fn Schedule.advance(edit self, conditions: Conditions) -> Launch? {
+  // One command runs at a time, and there's never a pause while a chore is ready.
+  claim (result is none) == (has_command(old @activity) or (old self).next(conditions) is none)
+  claim has_command(@activity) == (has_command(old @activity) or result is not none)
+
+  // Only the next chore runs, and only once every one of its checks has passed.
+  claim if result is some(:run(name, definition)) {
+    (old self).next(conditions) == name
+      and @chores.get(name)?.definition == definition
+      and definition.checks.all(check => (old @passed).has(check))
+      and @activity == :running(name, conditions.now)
+  }
+
+  claim if result is some(:check(check)) { @activity is :checking(_, current) and current == check }
+  claim every check in @passed { (old @passed).has(check) }
+  claim identical(@chores, old @chores)
+
+  if has_command(@activity) { return none }
+  name = @next(conditions) else {
+    @end_attempt(:idle)
+    return none
+  }
+
+  if @activity != :between_checks(name) { @passed.clear() }
+  definition = (@chores.get(name) else panic("the next chore is in the schedule")).definition
+  if definition.checks.first_where(check => not @passed.has(check)) is some(check) {
+    @activity = :checking(name, check)
+    return :check(check)
+  }
+
+  @end_attempt(:running(name, conditions.now))
+  :run(name, definition)
+}
+
+fn Schedule.end_attempt(edit self, take activity: Activity) {
+  @passed.clear()
+  @activity = activity
+}
+
+// Takes the outcome of the command that `advance` last returned.
+pub fn Schedule.finish(edit self, take outcome: Outcome) {
+  require has_command(@activity)
+  claim not has_command(@activity)
+
+  // A check only counts as passed if it was the one running, and it exited with 0.
+  claim every check in @passed {
+    (old @passed).has(check)
+      or (old @activity is :checking(_, current)
+        and current == check
+        and outcome.ending == :exited(0))
+  }
+
+  match copy @activity {
+    :checking(name, check) if outcome.is_success() => {
+      @activity = :between_checks(name)
+      @passed.add(check)
+    }
+    :checking(name, command) => {
+      @failed_checks[name] = FailedCheck { command, outcome }
+      @end_attempt(:idle)
+    }
+    :running(name, _) => {
+      edit chore = @chores.get(name) else panic("a running chore is in the schedule")
+      chore.record_run(outcome)
+      @activity = :idle
+      @begin_round()
+    }
+    :idle | :between_checks(_) => panic("no command was running")
+  }
+}
+
+// Gives the chores whose checks failed another try. It does nothing until the present round is
+// over, or a few slow checks that keep failing could use up all of the time.
+pub fn Schedule.begin_round(edit self) {
+  if @activity is :idle { @failed_checks.clear() }
 }

@@ -36,3 +36,53 @@ test "a chore that has just failed lets the others go first" {
   expect schedule.next(quiet(2h)) == "other"
   expect schedule.next(quiet(2h + 5m)) == "broken"
 }
+
+fn checked(offset: Duration, checks: List<ShellLine>) -> Chore {
+  Chore.new(Definition { ..daily("true"), checks }, at(offset))
+}
+
+// Plays the daemon's part until nothing is ready, and lists the checks and chores that it started.
+// Those in `failing` exit with 1.
+fn Schedule.play(edit self, conditions: Conditions, failing: [Text] = []) -> Text {
+  var started = List<Text>()
+  while @advance(conditions) is some(launch) {
+    expect @advance(conditions) is none
+    word: Text = match launch {
+      :check(command) => command
+      :run(name, _) => name
+    }
+
+    @finish(Outcome { at: conditions.now, ending: :exited(if failing.has(word) { 1 } else { 0 }) })
+    started.push(word)
+  }
+
+  started.join(" ")
+}
+
+test "a chore's checks run in order before each of its runs" {
+  var schedule = schedule_of([("backup", checked(0s, ["power", "wifi"]))])
+  expect schedule.play(quiet(0s)) == "power wifi backup"
+  expect schedule.play(quiet(1h)) == ""
+  expect schedule.play(quiet(24h)) == "power wifi backup"
+}
+
+test "a failed check stops a chore however late it is, and a pass isn't kept" {
+  var schedule = schedule_of([("backup", checked(0s, ["power", "wifi"]))])
+  expect schedule.play(quiet(24h * 365), failing: ["wifi"]) == "power wifi"
+  expect schedule.play(quiet(24h * 365)) == ""
+  schedule.begin_round()
+  expect schedule.play(quiet(24h * 365), failing: ["power"]) == "power"
+}
+
+test "a chore whose check fails lets the others go, and is tried again after each of them" {
+  var schedule = schedule_of([("a", checked(0s, ["power"])), ("b", due_at(1h)), ("c", due_at(2h))])
+  expect schedule.play(quiet(3h), failing: ["power"]) == "power b power c power"
+}
+
+test "a chore goes back to waiting if the load rises during its checks" {
+  var schedule = schedule_of([("backup", checked(0s, ["power"]))])
+  expect schedule.advance(quiet(0s)) == :check("power")
+  schedule.finish(ended(10s, :exited(0)))
+  expect schedule.advance(busy(10s)) is none
+  expect schedule.play(quiet(1h)) == "power backup"
+}
