@@ -1,0 +1,94 @@
+// Puts the schedule into words for its owner.
+import unicode
+import ./chore { Chore, Ending, Outcome }
+import ./load { Load }
+import ./schedule { Conditions, Name, Obstacle, Schedule }
+
+table Unit | seconds: Int | suffix: Str {
+  day      | 86_400       | "d"
+  hour     | 3600         | "h"
+  minute   | 60           | "m"
+  second   | 1            | "s"
+}
+
+// Writes a length of time in its largest unit and the one below that, as in "3d 4h".
+pub fn roughly(length: Duration) -> Text {
+  var left = length.seconds(), parts = List<Text>()
+  for unit in Unit.all.filter(unit => unit.seconds <= left).first_items(2) {
+    if left >= unit.seconds { parts.push("{left / unit.seconds}{unit.suffix}") }
+    left %= unit.seconds
+  }
+
+  if parts.is_empty() { "0s" } else { parts.join(" ") }
+}
+
+pub fn ending(how: Ending) -> Text {
+  match how {
+    :exited(0) => "succeeded"
+    :exited(code) => "exited with {code}"
+    :killed(signal) => "was killed by signal {signal}"
+    :timed_out => "ran out of time"
+    :not_started(reason) => "couldn't start: {reason}"
+  }
+}
+
+// A command's last line usually says what went wrong.
+fn failure(outcome: Outcome, now: Moment) -> Text {
+  summary = "{ending(outcome.ending)} ({roughly(now - outcome.at)} ago)"
+  last_line = outcome.output.trim().lines().last() else return summary
+  "{summary}: {last_line}"
+}
+
+fn load_problem(load: Load) -> Text {
+  match load {
+    :high(average, limit) => "{average} is above {limit}"
+    :unreadable => "/proc/loadavg can't be read"
+    :low => panic("low load is never an obstacle")
+  }
+}
+
+fn describe_obstacle(obstacle: Obstacle, chore: Chore, conditions: Conditions) -> Text {
+  match obstacle {
+    :not_due(_) => "not due yet"
+    :resting(left) => {
+      latest = chore.failures?.latest else panic("a chore only rests after a failure")
+      "will retry in {roughly(left)}, as its last run {failure(latest, conditions.now)}"
+    }
+    :load(grace_left) =>
+      "waiting up to {roughly(grace_left)} more for low load: {load_problem(conditions.load)}"
+    :check(failed) =>
+      "blocked, as the check `{failed.command}` {failure(failed.outcome, conditions.now)}"
+  }
+}
+
+// Says what a chore is doing, or why it's waiting.
+fn state(schedule: Schedule, name: Name, chore: Chore, conditions: Conditions) -> Text {
+  match schedule.activity {
+    :running(active, since) if active == name => "running for {roughly(conditions.now - since)}"
+    :checking(active, check) if active == name => "running the check `{check}`"
+    _ if schedule.obstacle(name, chore, conditions) is some(obstacle) =>
+      describe_obstacle(obstacle, chore, conditions)
+    :running(active, _) => "waiting for {active} to finish"
+    :checking(active, _) => "waiting for the checks of {active}"
+    :idle | :between_checks(_) => "ready to start"
+  }
+}
+
+fn due(chore: Chore, now: Moment) -> Text {
+  overdue = chore.overdue(now)
+  if overdue < 0s { "in {roughly(-overdue)}" } else { "{roughly(overdue)} ago" }
+}
+
+// Returns a table with a line for each chore, the most overdue first.
+pub fn status(schedule: Schedule, conditions: Conditions) -> Text {
+  if schedule.chores.is_empty() { return "no chores\n" }
+
+  entries = schedule.chores.entry_list().sorted_by(entry => -entry.value.overdue(conditions.now))
+  var rows: List<List<Text>> = [["CHORE", "DUE", "STATE"]]
+  for entry in entries {
+    (name, chore) = (entry.key, entry.value)
+    rows.push([name, due(chore, conditions.now), state(schedule, name, chore, conditions)])
+  }
+
+  unicode.format_table(rows, [])
+}
