@@ -92,3 +92,11 @@ pub fn Chore.record_run(edit self, take outcome: Outcome) {
     @failures = Failures { count, latest: outcome }
   }
 }
+
+// The chore keeps its age. Its failures are forgotten, since the change may be what mends them.
+pub fn Chore.redefine(edit self, take definition: Definition) {
+  claim @added == old @added and @last_success == old @last_success
+
+  @definition = definition
+  @failures = none
+}

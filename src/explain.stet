@@ -70,6 +70,7 @@ fn state(schedule: Schedule, name: Name, chore: Chore, conditions: Conditions) -
       describe_obstacle(obstacle, chore, conditions)
     :running(active, _) => "waiting for {active} to finish"
     :checking(active, _) => "waiting for the checks of {active}"
+    :stopping => "waiting for a canceled command to stop"
     :idle | :between_checks(_) => "ready to start"
   }
 }

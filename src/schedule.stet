@@ -28,11 +28,12 @@ pub type Activity =
   | checking(name: Name, check: ShellLine)
   | between_checks(name: Name)
   | running(name: Name, since: Moment)
+  | stopping  // The command is no longer wanted, and its outcome won't count.
 
 // Whether a command has been launched, and hasn't been reported to `finish` yet.
 pub table has_command(activity: Activity) -> Bool {
-  :idle or :between_checks(_)       => false
-  :checking(_, _) or :running(_, _) => true
+  :idle or :between_checks(_)                    => false
+  :checking(_, _) or :running(_, _) or :stopping => true
 }
 
 // A command for the daemon to start.
@@ -50,6 +51,37 @@ pub type Schedule {
   claim @activity is :checking(_, _) | :between_checks(_) or @passed.is_empty()
 
 pub fn Schedule.new(take chores: Chores) -> Schedule { Schedule { chores } }
+
+pub type Refusal = name_taken | no_such_chore | is_running
+
+pub fn Schedule.add(edit self, name: Name, take definition: Definition, now: Moment) {
+  if @chores.has(name) { fail Refusal.name_taken }
+  @chores[name] = Chore.new(definition, now)
+}
+
+pub fn Schedule.replace(edit self, name: Name, take definition: Definition) {
+  // The old command's success would be taken for the new one's.
+  if @activity is :running(active, _) and active == name { fail Refusal.is_running }
+  edit chore = @chores.get(name) else fail Refusal.no_such_chore
+  chore.redefine(definition)
+  @abandon(name)
+}
+
+pub fn Schedule.remove(edit self, name: Name) {
+  if not @chores.has(name) { fail Refusal.no_such_chore }
+  @abandon(name)
+  @chores.retain((other, _) => other != name)
+}
+
+// Gives up any attempt to run this chore, and forgets what its checks said.
+fn Schedule.abandon(edit self, name: Name) {
+  _ = @failed_checks.swap_remove(name)
+  match @activity {
+    :checking(active, _) | :running(active, _) if active == name => @end_attempt(:stopping)
+    :between_checks(active) if active == name => @end_attempt(:idle)
+    else => {}
+  }
+}
 
 pub fn Schedule.obstacle(self, name: Name, chore: Chore, conditions: Conditions) -> Obstacle? {
   spec lateness = chore.overdue(conditions.now)
@@ -163,6 +195,7 @@ pub fn Schedule.finish(edit self, take outcome: Outcome) {
       @activity = :idle
       @begin_round()
     }
+    :stopping => @activity = :idle
     :idle | :between_checks(_) => panic("no command was running")
   }
 }

@@ -86,3 +86,38 @@ test "a chore goes back to waiting if the load rises during its checks" {
   expect schedule.advance(busy(10s)) is none
   expect schedule.play(quiet(1h)) == "power backup"
 }
+
+test "a name can only be added once, and only a known one can be replaced or removed" {
+  var schedule = schedule_of([])
+  schedule.add("a", daily("true"), at(0s))
+  expect schedule.add("a", daily("false"), at(0s)) fails :name_taken
+  expect schedule.replace("b", daily("false")) fails :no_such_chore
+  expect schedule.remove("b") fails :no_such_chore
+}
+
+test "a replaced chore keeps its age, and needn't rest after the old command's failure" {
+  var schedule = schedule_of([("a", due_at(0s))])
+  expect schedule.play(quiet(1h), failing: ["a"]) == "a"
+  schedule.replace("a", daily("mended"))
+  expect schedule.chores["a"].overdue(at(1h)) == 1h
+  expect schedule.advance(quiet(1h)) == :run("a", daily("mended"))
+  expect schedule.replace("a", daily("again")) fails :is_running
+}
+
+test "a chore that's replaced during its checks starts them over" {
+  var schedule = schedule_of([("a", checked(0s, ["power"]))])
+  _ = schedule.advance(quiet(0s))
+  schedule.replace("a", Definition { ..daily("true"), checks: ["power", "wifi"] })
+  schedule.finish(ended(0s, :exited(0)))
+  expect schedule.play(quiet(0s)) == "power wifi a"
+}
+
+test "a removed chore's run isn't credited to a new chore of the same name" {
+  var schedule = schedule_of([("a", due_at(0s))])
+  _ = schedule.advance(quiet(0s))
+  schedule.remove("a")
+  schedule.add("a", daily("new"), at(0s))
+  expect schedule.advance(quiet(0s)) is none
+  schedule.finish(ended(1s, :exited(0)))
+  expect schedule.advance(quiet(1s)) == :run("a", daily("new"))
+}
