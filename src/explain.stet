@@ -2,7 +2,7 @@
 import unicode
 import ./chore { Chore, Ending, Outcome }
 import ./load { Load }
-import ./schedule { Conditions, Name, Obstacle, Schedule }
+import ./schedule { Conditions, Name, Obstacle, Refusal, Schedule }
 
 table Unit | seconds: Int | suffix: Str {
   day      | 86_400       | "d"
@@ -92,4 +92,12 @@ pub fn status(schedule: Schedule, conditions: Conditions) -> Text {
   }
 
   unicode.format_table(rows, [])
+}
+
+pub fn refusal(reason: Refusal, name: Str) -> Text {
+  match reason {
+    :name_taken => "there's already a chore named {name}; use `replace` to change it"
+    :no_such_chore => "there's no chore named {name}"
+    :is_running => "{name} is running; wait for it to finish, or remove it"
+  }
 }
