@@ -1,4 +1,5 @@
 // One chore: what its owner asked for, how its runs have gone, and how late it is.
+import json { Json }
 import time
 
 // A line for sh. The system can't pass a NUL byte to a program.
@@ -36,6 +37,8 @@ pub type Chore {
   pub readonly last_success: Moment? = none,
   pub readonly failures: Failures? = none,
 }
+
+pub Chore is Json
 
 const first_retry_delay = 5m
 const max_retry_delay = 24h

@@ -65,7 +65,9 @@ fn serve(folder: Path, options: DaemonOptions) -> u8 {
   }
 
   _ = sockets.until_signal([:term, :int, :hup], 30s, () => {
-    daemon.run("{folder}/socket", daemon.Options { max_load: options.max_load })
+    daemon.run("{folder}/socket", "{folder}/chores.json", daemon.Options {
+      max_load: options.max_load,
+    })
   })
 
   0

@@ -1,9 +1,13 @@
 // These tests run the real daemon and its clients on a simulated machine.
 import tasks
-import server/scenarios { CommandResult, HostProcess, run_command, start_command, wait, write_file }
+import server/scenarios {
+  CommandResult, HostProcess, move_clock, power_loss, read_file, run_command, set_disk_fault,
+  start_command, wait, write_file,
+}
 
 with scenarios
 
+const state_file = "/home/ann/.local/state/chores/chores.json"
 const busy = "2.50 0.00 0.00 1/152 2402\n"
 
 // The machine starts out busy, so a chore doesn't run until the test lets it.
@@ -96,5 +100,60 @@ test "of several clients that add the same name at once, just one succeeds" {
       codes = tasks.map_index(3, i => run_command("add a run{i} --every 1d --grace 6h").exit_code)
       expect codes.sorted() == [0, 1, 1]
     })
+  })
+}
+
+test "the chores outlast a restart, and the time that the machine was off counts" {
+  on_laptop(() => {
+    daemon = start_daemon()
+    add("backup")
+    daemon.signal(:term)
+    expect daemon.wait_for_exit(1s) == 0
+
+    move_clock(2h)
+    _ = start_daemon()
+    expect chores("status").contains("backup  2h ago")
+  })
+}
+
+test "whatever fails, a change that was acknowledged is kept" {
+  on_laptop(() => {
+    daemon = start_daemon()
+    add("kept")
+    add("old")
+    var was_added = false, was_removed = false
+    simulate(() => {
+      was_added = run_command("add new new --every 1d --grace 6h").exit_code == 0
+      was_removed = run_command("remove old").exit_code == 0
+    })
+
+    power_loss()
+    expect daemon.wait_for_exit(1s) is not none
+    _ = start_daemon()
+    status = chores("status")
+    expect status.contains("\nkept ")
+    if was_added { expect status.contains("\nnew ") }
+    if was_removed { expect not status.contains("\nold ") }
+  })
+}
+
+test "a change that can't be saved is refused, and has no effect" {
+  on_laptop(() => {
+    _ = start_daemon()
+    set_disk_fault(:full)
+    result = run_command("add a a --every 1d --grace 0s")
+    expect result.exit_code == 1 and result.stderr.contains("a wasn't added, because saving failed")
+    expect chores("status") == "no chores\n"
+  })
+}
+
+test "a damaged file stops the daemon, and is left as it is" {
+  contents = each("", `{"chores":{"a":`, `{"chores":{"a":{}}}`)
+  on_laptop(() => {
+    start_daemon().signal(:kill)
+    write_file(state_file, contents)
+    result = run_command("daemon")
+    expect result.exit_code == 1 and result.stderr.contains(`chores.json" is damaged`)
+    expect read_file(state_file) == contents
   })
 }

@@ -1,0 +1,26 @@
+// The file that keeps the chores and their ages while the daemon isn't running.
+import error
+import io
+import json { Json }
+import tasks
+import ./schedule { Chores }
+
+data Saved { chores: Chores }
+
+Saved is Json { is_saved = true }
+
+// A damaged file is a failure. Starting with no chores would erase it at the next save.
+pub fn read(file: Path) -> Chores {
+  contents = io.read(file) catch io.Error { reason: :missing, .. } { return Map() }
+  saved = json.decode_saved<Saved>(contents) catch e {
+    fail error.other("{file.display()} is damaged: {e}")
+  }
+
+  saved.chores
+}
+
+// Replaces the file durably and all at once, even if the daemon has just been told to stop.
+pub fn save(file: Path, chores: Chores) {
+  contents = json.pretty(json.encode(Saved { chores }))
+  tasks.uncanceled(forever, () => io.save_private(file, contents))
+}
