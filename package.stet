@@ -4,5 +4,8 @@ stet 55 sha384:26ddffcae810c9e652173bd82c143449b901fbec22662ef3d37be99e9c436ea6b
 limits src/main.stet
   may connect to $HOME/.local/state/chores/socket, $XDG_STATE_HOME/chores/socket
   may listen on $HOME/.local/state/chores/socket, $XDG_STATE_HOME/chores/socket
-  may read /proc/loadavg
+  // Commands start in the home folder.
+  may read /proc/loadavg, $HOME
   may edit $HOME/.local/state/chores, $XDG_STATE_HOME/chores
+  may run /bin/sh -c -- *
+  only src/shell may use programs, exec.any_program

@@ -17,7 +17,12 @@ pub data Definition {
 }
 
 // How a run or a check ended.
-pub type Ending = exited(Int) | killed(signal: Int) | timed_out | not_started(reason: Text)
+pub type Ending =
+  | exited(Int)
+  | killed(signal: Int)
+  | timed_out
+  | stopped
+  | not_started(reason: Text)
 
 // `output` is the end of what the command printed.
 pub data Outcome { at: Moment, ending: Ending, output: Text = "" }

@@ -1,36 +1,90 @@
 // The event loop, which owns the schedule.
 import io
+import system
 import tasks
+import ./chore { Outcome }
 import ./control { Server }
 import ./explain
 import ./load
 import ./protocol { Reply, Request }
 import ./schedule { Conditions, Refusal, Schedule }
+import ./shell { Shell }
 import ./store
 
-pub data Options { max_load: load.Average }
+pub data Options { home: Path, max_load: load.Average, poll: Duration }
 
 type Daemon {
   options: Options,
   file: Path,
   schedule: Schedule,
+  shell: Shell,
+  next_round: MonotonicTime,
   // Whether the file may differ from the schedule.
   needs_save: Bool = false,
 }
 
-// Serves until the task is canceled.
+// Serves until the task is canceled. A run that's cut short by that isn't recorded, even if it then
+// exits with 0, so it's still due at the next start.
 pub fn run(socket: Path, file: Path, options: Options) {
-  var daemon = Daemon { options, file, schedule: Schedule.new(store.read(file)) }
+  var daemon = Daemon {
+    options,
+    file,
+    schedule: Schedule.new(store.read(file)),
+    shell: Shell.new(options.home),
+    next_round: Clock.monotonic(),
+  }
+
   var server = Server.listen(socket)
   while not tasks.is_canceled() {
-    server.wait()
-    while server.next() is some(call) { server.reply(call.client, daemon.answer(call.request)) }
-    daemon.save_if_needed()
+    daemon.work()
+    while server.next() is some(call) {
+      server.reply(call.client, daemon.answer(call.request))
+      daemon.start_next()
+    }
+
+    tasks.limit_waits(daemon.next_round - Clock.monotonic(), () => {
+      tasks.cancel_when_with(edit server, () => daemon.shell.wait(), (edit lent) => lent.wait())
+    })
   }
+
+  if daemon.needs_save { daemon.save() }
+  daemon.shell.shut_down()
 }
 
-fn Daemon.save_if_needed(edit self) {
-  if not @needs_save { return }
+fn Daemon.work(edit self) {
+  if @shell.take_outcome() is some(outcome) { @finish(outcome) }
+  if Clock.monotonic() >= @next_round {
+    if @needs_save { @save() }
+    @schedule.begin_round()
+    @next_round = Clock.monotonic() + @options.poll
+  }
+
+  @start_next()
+}
+
+fn Daemon.start_next(edit self) {
+  if tasks.is_canceled() { return }
+  conditions = @observe()
+  launch = @schedule.advance(conditions) else return
+  @shell.start(launch)
+  if launch is :run(name, _) { Log.line("{name}: started") }
+}
+
+fn Daemon.finish(edit self, outcome: Outcome) {
+  activity = @schedule.activity
+  @schedule.finish(outcome)
+  if activity is :running(name, _) {
+    Log.line("{name}: {system.unquoted_line(explain.ending(outcome.ending))}")
+    @save()
+  }
+
+  // A check that has just failed isn't repeated until a whole interval has passed.
+  @next_round = Clock.monotonic() + @options.poll
+}
+
+// If this fails, the daemon carries on from memory and tries again in each round.
+fn Daemon.save(edit self) {
+  @needs_save = true
   store.save(@file, @schedule.chores) catch e { return Log.line("couldn't save the chores: {e}") }
   @needs_save = false
 }
@@ -75,7 +129,12 @@ fn Daemon.change(
     return protocol.refused("{name} wasn't {verb}, because saving failed: {e}")
   }
 
-  @schedule = changed
+  @adopt(changed)
   Log.line("{name}: {verb}")
   protocol.done("{verb} {name}")
+}
+
+fn Daemon.adopt(edit self, take changed: Schedule) {
+  if changed.activity is :stopping and @schedule.activity is not :stopping { @shell.stop() }
+  @schedule = changed
 }

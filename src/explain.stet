@@ -28,6 +28,7 @@ pub fn ending(how: Ending) -> Text {
     :exited(code) => "exited with {code}"
     :killed(signal) => "was killed by signal {signal}"
     :timed_out => "ran out of time"
+    :stopped => "was stopped"
     :not_started(reason) => "couldn't start: {reason}"
   }
 }

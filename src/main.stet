@@ -10,6 +10,7 @@ import ./daemon
 import ./load
 import ./protocol { Entry, Named, Request }
 import ./schedule { Name }
+import ./shell
 
 // Runs daily and weekly chores at quiet moments, on a machine that's often off.
 type Action =
@@ -23,9 +24,10 @@ Action is cli.Cli
 
 data DaemonOptions {
   max_load: load.Average = 1,  // the highest one-minute load average that counts as low
-} where max_load >= 0, "--max-load can't be negative"
+  poll: Duration = 30s,        // how often to look at the load, and to repeat checks that failed
+} where max_load >= 0, "--max-load can't be negative", poll > 0s, "--poll has to be above 0s"
 
-DaemonOptions is cli.Cli { max_load as "--max-load LOAD" }
+DaemonOptions is cli.Cli { max_load as "--max-load LOAD", poll as "--poll DURATION" }
 
 // A Definition's times are read as plain seconds, so these repeat its rules for times such as 1d.
 type Period = Duration where it >= 1s, "has to be at least 1s"
@@ -64,10 +66,10 @@ fn serve(folder: Path, options: DaemonOptions) -> u8 {
     return report_error("the daemon is already running")
   }
 
-  _ = sockets.until_signal([:term, :int, :hup], 30s, () => {
-    daemon.run("{folder}/socket", "{folder}/chores.json", daemon.Options {
-      max_load: options.max_load,
-    })
+  home = settings.path("HOME") else fail settings.invalid("HOME", "it isn't set")
+  daemon_options = daemon.Options { home, max_load: options.max_load, poll: options.poll }
+  _ = sockets.until_signal([:term, :int, :hup], shell.stop_grace * 3, () => {
+    daemon.run("{folder}/socket", "{folder}/chores.json", daemon_options)
   })
 
   0

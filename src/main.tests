@@ -1,13 +1,16 @@
 // These tests run the real daemon and its clients on a simulated machine.
+import exec { Script }
 import tasks
+import unix
 import server/scenarios {
-  CommandResult, HostProcess, move_clock, power_loss, read_file, run_command, set_disk_fault,
-  start_command, wait, write_file,
+  CommandResult, HostProcess, becomes_true, move_clock, power_loss, read_file, run_command,
+  set_disk_fault, start_command, wait, write_file,
 }
 
 with scenarios
 
 const state_file = "/home/ann/.local/state/chores/chores.json"
+const quiet = "0.10 0.00 0.00 1/152 2402\n"
 const busy = "2.50 0.00 0.00 1/152 2402\n"
 
 // The machine starts out busy, so a chore doesn't run until the test lets it.
@@ -82,6 +85,7 @@ test "a mistake in the command line exits with 2" {
     "add a b --every 1d --grace 1h --check ''",
     "add a/b c --every 1d --grace 1h",
     "daemon --max-load=-1",
+    "daemon --poll 0s",
   )
   on_laptop(() => { expect run_command(arguments).exit_code == 2 })
 }
@@ -155,5 +159,153 @@ test "a damaged file stops the daemon, and is left as it is" {
     result = run_command("daemon")
     expect result.exit_code == 1 and result.stderr.contains(`chores.json" is damaged`)
     expect read_file(state_file) == contents
+  })
+}
+
+// Says what a shell line does from now on.
+fn script(line: Str, exit_code: Int = 0, takes: Duration = 1s, prints: Str = "") {
+  Exec.register("/bin/sh", Script { code: exit_code, steps: [:stdout(prints), :sleep(takes)] }, [
+    line,
+  ])
+}
+
+// Lists the shell lines that have been started so far.
+fn started() -> Text { Exec.calls.map(words => words[3]).join(" ") }
+
+fn set_load(loadavg: Str) { write_file("/proc/loadavg", loadavg) }
+
+test "chores wait for a quiet moment, and then run one at a time" {
+  on_laptop(() => {
+    _ = start_daemon()
+    for name in ["first", "second"] {
+      script(name, takes: 5m)
+      add(name)
+    }
+
+    wait(5m)
+    expect started() == ""
+    set_load(quiet)
+    wait(3m)
+    expect started() == "first" and chores("status").contains("waiting for first to finish")
+    wait(10m)
+    expect started() == "first second"
+  })
+}
+
+test "after its grace time a chore ignores the load, but not its check" {
+  on_laptop(() => {
+    script("backup")
+    script("power", exit_code: 1, prints: "on battery\n")
+    _ = start_daemon()
+    add("backup", "--check power")
+    wait(6h - 5m)
+    expect started() == ""
+
+    wait(24h * 3)
+    wait(10s)
+    expect started().contains("power") and not started().contains("backup")
+    expect becomes_true(5s, () => chores("status").contains("ago): on battery\n"))
+
+    script("power")
+    wait(2m)
+    expect started().ends_with("power backup")
+  })
+}
+
+test "a month with the machine off is made up by one run" {
+  on_laptop(() => {
+    script("backup")
+    set_load(quiet)
+    _ = start_daemon()
+    add("backup")
+    wait(5m)
+    power_loss()
+    _ = start_daemon()
+    wait(5m)
+    expect started() == "backup"
+
+    power_loss()
+    move_clock(24h * 30)
+    _ = start_daemon()
+    wait(23h)
+    expect started() == "backup backup"
+    wait(2h)
+    expect started() == "backup backup backup"
+  })
+}
+
+test "a failed run is retried after a rest, which outlasts a restart" {
+  on_laptop(() => {
+    script("backup", exit_code: 23, prints: "no route to host\n")
+    _ = start_daemon("--max-load 3")
+    add("backup")
+    wait(3m)
+    power_loss()
+    _ = start_daemon("--max-load 3")
+    expect chores("status").contains("ago): no route to host") and started() == "backup"
+
+    script("backup")
+    wait(6m)
+    expect started() == "backup backup" and chores("status").contains("not due yet")
+  })
+}
+
+test "checks that hang don't keep the other chores from running" {
+  on_laptop(() => {
+    script("hang", takes: 24h)
+    script("last")
+    _ = start_daemon("--max-load 3")
+    for name in ["a", "b", "c"] { add(name, "--check hang") }
+    add("last")
+    wait(4m)
+    expect started().starts_with("hang hang hang last")
+  })
+}
+
+test "a run that's cut short is done again at the next start" {
+  signal = each(unix.SignalKind.term, unix.SignalKind.kill)
+  on_laptop(() => {
+    script("backup", takes: 1h)
+    daemon = start_daemon("--max-load 3")
+    add("backup")
+    wait(5m)
+    daemon.signal(signal)
+    expect daemon.wait_for_exit(1m) is not none
+    _ = start_daemon("--max-load 3")
+    wait(5m)
+    expect started() == "backup backup"
+  })
+}
+
+test "removing a running chore stops it, and the next one starts once it has gone" {
+  on_laptop(() => {
+    Exec.register("/bin/sh", Script { steps: [:sleep(24h)], ignores_signals: true }, ["stuck"])
+    script("next")
+    _ = start_daemon("--max-load 3")
+    add("stuck")
+    add("next")
+    wait(5m)
+    _ = chores("remove stuck")
+    wait(9s)
+    expect started() == "stuck" and Exec.signals == [:term, :cont]
+    wait(2s)
+    expect started() == "stuck next"
+  })
+}
+
+test "a chore runs once on a full disk, and its success is saved when there's room" {
+  on_laptop(() => {
+    script("cleanup")
+    _ = start_daemon()
+    add("cleanup")
+    set_disk_fault(:full)
+    set_load(quiet)
+    wait(5m)
+    set_disk_fault(:ok)
+    wait(1m)
+    power_loss()
+    _ = start_daemon()
+    wait(5m)
+    expect started() == "cleanup"
   })
 }
