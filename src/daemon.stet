@@ -3,6 +3,7 @@ import io
 import system
 import tasks
 import ./chore { Outcome }
+import ./clocks
 import ./control { Server }
 import ./explain
 import ./load
@@ -11,7 +12,7 @@ import ./schedule { Conditions, Refusal, Schedule }
 import ./shell { Shell }
 import ./store
 
-pub data Options { home: Path, max_load: load.Average, poll: Duration }
+pub data Options { home: Path, max_load: load.Average, poll: Duration, settle: Duration }
 
 type Daemon {
   options: Options,
@@ -19,6 +20,8 @@ type Daemon {
   schedule: Schedule,
   shell: Shell,
   next_round: MonotonicTime,
+  last_reading: clocks.Reading,
+  awake_since: MonotonicTime,
   // Whether the file may differ from the schedule.
   needs_save: Bool = false,
 }
@@ -26,12 +29,15 @@ type Daemon {
 // Serves until the task is canceled. A run that's cut short by that isn't recorded, even if it then
 // exits with 0, so it's still due at the next start.
 pub fn run(socket: Path, file: Path, options: Options) {
+  start = clocks.read()
   var daemon = Daemon {
     options,
     file,
     schedule: Schedule.new(store.read(file)),
     shell: Shell.new(options.home),
-    next_round: Clock.monotonic(),
+    next_round: start.steady,
+    last_reading: start,
+    awake_since: start.steady,
   }
 
   var server = Server.listen(socket)
@@ -39,7 +45,7 @@ pub fn run(socket: Path, file: Path, options: Options) {
     daemon.work()
     while server.next() is some(call) {
       server.reply(call.client, daemon.answer(call.request))
-      daemon.start_next()
+      daemon.follow_schedule()
     }
 
     tasks.limit_waits(daemon.next_round - Clock.monotonic(), () => {
@@ -59,12 +65,13 @@ fn Daemon.work(edit self) {
     @next_round = Clock.monotonic() + @options.poll
   }
 
-  @start_next()
+  @follow_schedule()
 }
 
-fn Daemon.start_next(edit self) {
+fn Daemon.follow_schedule(edit self) {
   if tasks.is_canceled() { return }
   conditions = @observe()
+  if @schedule.activity is :stopping { @shell.stop() }
   launch = @schedule.advance(conditions) else return
   @shell.start(launch)
   if launch is :run(name, _) { Log.line("{name}: started") }
@@ -89,12 +96,22 @@ fn Daemon.save(edit self) {
   @needs_save = false
 }
 
-fn Daemon.observe(self) -> Conditions {
-  Conditions { now: Clock.now(), load: read_load(@options.max_load) }
+// Reads the clocks and the load, and tells the schedule if the machine has slept.
+fn Daemon.observe(edit self) -> Conditions {
+  reading = clocks.read()
+  if reading.has_jumped_since(@last_reading) {
+    Log.line("the machine has slept, or its clock was set")
+    @schedule.wake()
+    @awake_since = reading.steady
+  }
+
+  @last_reading = reading
+  has_settled = reading.steady - @awake_since >= @options.settle
+  Conditions { now: reading.wall, load: read_load(@options.max_load, has_settled) }
 }
 
-fn read_load(limit: load.Average) -> load.Load {
-  load.judge(io.read_text("/proc/loadavg") catch _ { return :unreadable }, limit)
+fn read_load(limit: load.Average, has_settled: Bool) -> load.Load {
+  load.judge(io.read_text("/proc/loadavg") catch _ { return :unreadable }, limit, has_settled)
 }
 
 fn Daemon.answer(edit self, request: Request) -> Reply {
@@ -129,12 +146,7 @@ fn Daemon.change(
     return protocol.refused("{name} wasn't {verb}, because saving failed: {e}")
   }
 
-  @adopt(changed)
+  @schedule = changed
   Log.line("{name}: {verb}")
   protocol.done("{verb} {name}")
-}
-
-fn Daemon.adopt(edit self, take changed: Schedule) {
-  if changed.activity is :stopping and @schedule.activity is not :stopping { @shell.stop() }
-  @schedule = changed
 }

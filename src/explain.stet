@@ -43,6 +43,7 @@ fn failure(outcome: Outcome, now: Moment) -> Text {
 fn load_problem(load: Load) -> Text {
   match load {
     :high(average, limit) => "{average} is above {limit}"
+    :settling => "it's too soon after starting or waking to tell"
     :unreadable => "/proc/loadavg can't be read"
     :low => panic("low load is never an obstacle")
   }

@@ -22,20 +22,26 @@ type Action =
 
 Action is cli.Cli
 
-data DaemonOptions {
-  max_load: load.Average = 1,  // the highest one-minute load average that counts as low
-  poll: Duration = 30s,        // how often to look at the load, and to repeat checks that failed
-} where max_load >= 0, "--max-load can't be negative", poll > 0s, "--poll has to be above 0s"
+type MaxLoad = load.Average where it >= 0, "can't be negative"
+type Poll = Duration where it > 0s, "has to be above 0s"
 
-DaemonOptions is cli.Cli { max_load as "--max-load LOAD", poll as "--poll DURATION" }
+data DaemonOptions {
+  max_load: MaxLoad = 1,  // the highest one-minute load average that counts as low
+  poll: Poll = 30s,       // how often to look at the load, and to repeat checks that failed
+  settle: Delay = 2m,     // how long after starting or waking the load can first count as low
+}
+
+DaemonOptions is cli.Cli {
+  max_load as "--max-load LOAD", poll as "--poll DURATION", settle as "--settle DURATION"
+}
 
 // A Definition's times are read as plain seconds, so these repeat its rules for times such as 1d.
 type Period = Duration where it >= 1s, "has to be at least 1s"
-type Grace = Duration where it >= 0s, "can't be negative"
+type Delay = Duration where it >= 0s, "can't be negative"
 
 data ChoreOptions {
   period: Period,           // how long after a successful run it's due again, such as 1d or 1w
-  grace: Grace,             // how long it waits for low load once it's due
+  grace: Delay,             // how long it waits for low load once it's due
   checks: List<ShellLine>,  // a shell command that has to succeed before each run
 }
 
@@ -67,7 +73,13 @@ fn serve(folder: Path, options: DaemonOptions) -> u8 {
   }
 
   home = settings.path("HOME") else fail settings.invalid("HOME", "it isn't set")
-  daemon_options = daemon.Options { home, max_load: options.max_load, poll: options.poll }
+  daemon_options = daemon.Options {
+    home,
+    max_load: options.max_load,
+    poll: options.poll,
+    settle: options.settle,
+  }
+
   _ = sockets.until_signal([:term, :int, :hup], shell.stop_grace * 3, () => {
     daemon.run("{folder}/socket", "{folder}/chores.json", daemon_options)
   })

@@ -309,3 +309,49 @@ test "a chore runs once on a full disk, and its success is saved when there's ro
     expect started() == "cleanup"
   })
 }
+
+// To the daemon, a sleep is a jump of the wall clock in which no time passes.
+fn sleep_for(length: Duration) { move_clock(length) }
+
+test "a chore that fell due during a sleep doesn't start the moment that the lid opens" {
+  on_laptop(() => {
+    script("backup")
+    set_load(quiet)
+    _ = start_daemon()
+    add("backup")
+    wait(5m)
+    sleep_for(25h)
+    wait(90s)
+    expect started() == "backup" and chores("status").contains("too soon after starting or waking")
+    wait(90s)
+    expect started() == "backup backup"
+  })
+}
+
+test "a check that passed before a sleep doesn't count after it" {
+  on_laptop(() => {
+    for line in ["power", "backup"] { script(line) }
+    script("wifi", takes: 10s)
+    _ = start_daemon()
+    _ = chores("add backup backup --every 1d --grace 0s --check power --check wifi")
+    wait(5s)
+    expect started() == "power wifi"
+
+    script("power", exit_code: 1)
+    sleep_for(8h)
+    wait(20s)
+    expect started() == "power wifi power"
+  })
+}
+
+test "a run that spans a long sleep carries on, and is the only one" {
+  on_laptop(() => {
+    script("backup", takes: 5m)
+    _ = start_daemon()
+    _ = chores("add backup backup --every 1d --grace 0s")
+    wait(1m)
+    sleep_for(24h * 10)
+    wait(10m)
+    expect started() == "backup" and chores("status").contains("in 23h 5")
+  })
+}

@@ -205,3 +205,16 @@ pub fn Schedule.finish(edit self, take outcome: Outcome) {
 pub fn Schedule.begin_round(edit self) {
   if @activity is :idle { @failed_checks.clear() }
 }
+
+// Forgets all that the checks have said, since the machine may have been unplugged as it slept. A
+// chore that's already running carries on.
+pub fn Schedule.wake(edit self) {
+  claim @passed.is_empty() and @activity is not :checking(_, _)
+
+  @failed_checks.clear()
+  match @activity {
+    :checking(_, _) => @end_attempt(:stopping)
+    :between_checks(_) => @end_attempt(:idle)
+    :idle | :running(_, _) | :stopping => {}
+  }
+}

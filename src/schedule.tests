@@ -17,7 +17,7 @@ test "the most overdue chore goes first, and the older entry wins a tie" {
 
 test "a chore waits for low load until its grace time has passed" {
   schedule = schedule_of([("a", due_at(0s))])
-  load = each(Load.high(3, 1), Load.unreadable)
+  load = each(Load.high(3, 1), Load.settling, Load.unreadable)
   expect schedule.next(Conditions { now: at(6h - 1s), load }) is none
   expect schedule.next(Conditions { now: at(6h), load }) == "a"
 }

@@ -16,7 +16,12 @@ const kept_output_bytes = 2048
 
 const only_child = 0
 
-pub type Shell { home: Path, children: Children<Int>, output: streams.Tail }
+pub type Shell {
+  home: Path,
+  children: Children<Int>,
+  output: streams.Tail,
+  is_stopping: Bool = false,
+}
 
 pub fn Shell.new(home: Path) -> Shell {
   Shell { home, children: Children<Int>.new(0), output: streams.Tail.new(kept_output_bytes) }
@@ -38,6 +43,7 @@ fn Shell.spawn(edit self, line: Str, group: exec.ProcessGroup, timeout: Duration
   stop = exec.StopOptions { grace: stop_grace, read_after: 200ms }
   if not @children.add(only_child, started, timeout, stop) { panic("a command is already running") }
   @output = streams.Tail.new(kept_output_bytes)
+  @is_stopping = false
 }
 
 // Waits until there's output or an ending for `take_outcome`. Canceling it loses nothing.
@@ -74,8 +80,12 @@ fn ending(status: exec.ExitStatus) -> Ending {
   }
 }
 
-// Begins to stop the command. Its ending is still reported by `take_outcome`.
-pub fn Shell.stop(edit self) { @children.stop(only_child) }
+// Begins to stop the command, unless that has begun. Its ending is still reported by
+// `take_outcome`.
+pub fn Shell.stop(edit self) {
+  if not @is_stopping { @children.stop(only_child) }
+  @is_stopping = true
+}
 
 // Stops any command, and waits until it's gone.
 pub fn Shell.shut_down(edit self) { @children.stop_all() }
