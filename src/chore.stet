@@ -108,3 +108,30 @@ pub fn Chore.redefine(edit self, take definition: Definition) {
   @definition = definition
   @failures = none
 }
+
+// Pulls any date that's in the future back to now, and returns whether there was one. Otherwise a
+// run under a clock that was years ahead would put the chore off for years.
+pub fn Chore.rewind(edit self, now: Moment) -> Bool {
+  // The chore is then due within one period, and it has become no younger.
+  claim @overdue(now) >= -@definition.period
+  claim @added == min(old @added, now) and @definition == old @definition
+  claim if old @last_success is some(at) {
+    @last_success == min(at, now)
+  } else {
+    @last_success is none
+  }
+
+  var was_ahead = pull_back(edit @added, now)
+  if edit @last_success is some(at) and pull_back(edit at, now) { was_ahead = true }
+  if edit @failures is some(failures) and pull_back(edit failures.latest.at, now) {
+    was_ahead = true
+  }
+
+  was_ahead
+}
+
+fn pull_back(edit date: Moment, now: Moment) -> Bool {
+  if date <= now { return false }
+  date = now
+  true
+}

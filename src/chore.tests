@@ -39,3 +39,10 @@ test "a rest is never longer than the period" {
   sync.record_run(ended(0s, :exited(1)))
   expect sync.rest_left(at(0s)) == 1m
 }
+
+test "dates in the future are pulled back, and others are left alone" {
+  var backup = Chore.new(daily("backup"), at(1000h))
+  backup.record_run(ended(1000h, :exited(1)))
+  expect not backup.rewind(at(1001h)) and backup.overdue(at(1001h)) == 1h
+  expect backup.rewind(at(0s)) and backup.overdue(at(0s)) == 0s and backup.rest_left(at(0s)) == 5m
+}

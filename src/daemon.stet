@@ -96,7 +96,7 @@ fn Daemon.save(edit self) {
   @needs_save = false
 }
 
-// Reads the clocks and the load, and tells the schedule if the machine has slept.
+// Reads the clocks and the load, and tells the schedule if the clock has jumped.
 fn Daemon.observe(edit self) -> Conditions {
   reading = clocks.read()
   if reading.has_jumped_since(@last_reading) {
@@ -105,6 +105,7 @@ fn Daemon.observe(edit self) -> Conditions {
     @awake_since = reading.steady
   }
 
+  if @schedule.rewind(reading.wall) { @needs_save = true }
   @last_reading = reading
   has_settled = reading.steady - @awake_since >= @options.settle
   Conditions { now: reading.wall, load: read_load(@options.max_load, has_settled) }

@@ -355,3 +355,22 @@ test "a run that spans a long sleep carries on, and is the only one" {
     expect started() == "backup" and chores("status").contains("in 23h 5")
   })
 }
+
+test "a run under a clock that was years ahead puts the chore off by only one period" {
+  on_laptop(() => {
+    script("backup")
+    move_clock(24h * 3650)
+    _ = start_daemon()
+    _ = chores("add backup backup --every 1d --grace 0s")
+    wait(1m)
+    move_clock(-24h * 3650)
+    wait(23h)
+    expect started() == "backup"
+
+    // The mended date was saved, so a restart doesn't begin the period again.
+    power_loss()
+    _ = start_daemon()
+    wait(2h)
+    expect started() == "backup backup"
+  })
+}

@@ -218,3 +218,13 @@ pub fn Schedule.wake(edit self) {
     :idle | :running(_, _) | :stopping => {}
   }
 }
+
+// Mends the dates that are in the future, and returns whether there were any.
+pub fn Schedule.rewind(edit self, now: Moment) -> Bool {
+  var was_ahead = false
+  for _, edit chore in @chores {
+    if chore.rewind(now) { was_ahead = true }
+  }
+
+  was_ahead
+}
