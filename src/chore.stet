@@ -6,14 +6,15 @@ import time
 pub type ShellLine = Text
   where not it.is_blank(), "can't be blank", not it.has(0), "can't hold a NUL"
 
-pub type Period = time.Seconds where it >= 1s, "has to be at least 1s"
+pub type Span = time.Seconds where it >= 1s, "has to be at least 1s"
 pub type Grace = time.Seconds where it >= 0s, "can't be negative"
 
 pub data Definition {
   command: ShellLine,
-  period: Period,
+  period: Span,
   grace: Grace,
   checks: List<ShellLine> = [],
+  timeout: Span? = none,
 }
 
 // How a run or a check ended.

@@ -36,24 +36,26 @@ DaemonOptions is cli.Cli {
 }
 
 // A Definition's times are read as plain seconds, so these repeat its rules for times such as 1d.
-type Period = Duration where it >= 1s, "has to be at least 1s"
+type Span = Duration where it >= 1s, "has to be at least 1s"
 type Delay = Duration where it >= 0s, "can't be negative"
 
 data ChoreOptions {
-  period: Period,           // how long after a successful run it's due again, such as 1d or 1w
+  period: Span,             // how long after a successful run it's due again, such as 1d or 1w
   grace: Delay,             // how long it waits for low load once it's due
   checks: List<ShellLine>,  // a shell command that has to succeed before each run
+  timeout: Span?,           // stop a run that takes longer than this, and count it as failed
 }
 
 ChoreOptions is cli.Cli {
   period as "--every DURATION"
   grace as "--grace DURATION"
   checks as "--check COMMAND"
+  timeout as "--timeout DURATION"
 }
 
 fn entry(name: Name, command: ShellLine, options: ChoreOptions) -> Entry {
-  ChoreOptions { period, grace, checks } = options
-  Entry { name, chore: Definition { command, period, grace, checks } }
+  ChoreOptions { period, grace, checks, timeout } = options
+  Entry { name, chore: Definition { command, period, grace, checks, timeout } }
 }
 
 fn state_folder() -> Path {

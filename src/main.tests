@@ -374,3 +374,17 @@ test "a run under a clock that was years ahead puts the chore off by only one pe
     expect started() == "backup backup"
   })
 }
+
+test "a run that hangs is stopped at its timeout, and counts as failed" {
+  on_laptop(() => {
+    script("hang", takes: 24h)
+    script("next")
+    _ = start_daemon("--max-load 3")
+    add("hang", "--timeout 5m")
+    add("next")
+    wait(6m)
+    expect started() == "hang"
+    wait(2m)
+    expect started() == "hang next" and chores("status").contains("its last run ran out of time")
+  })
+}

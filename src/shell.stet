@@ -33,7 +33,8 @@ pub fn Shell.start(edit self, launch: Launch) {
     // Checks are repeated all day, so whatever one leaves behind is killed.
     :check(line) => @spawn(line, :tree(0s), check_timeout)
     // A chore may leave a helper such as gpg-agent running. Stopping it still stops everything.
-    :run(_, definition) => @spawn(definition.command, :tree_until_exit, forever)
+    :run(_, definition) =>
+      @spawn(definition.command, :tree_until_exit, definition.timeout else forever)
   }
 }
 
