@@ -96,6 +96,30 @@ pub fn status(schedule: Schedule, conditions: Conditions) -> Text {
   unicode.format_table(rows, [])
 }
 
+// Returns all that's known about one chore, or none if there's no such chore.
+pub fn details(schedule: Schedule, name: Name, conditions: Conditions) -> Text? {
+  chore = try schedule.chores.get(name)
+  definition = chore.definition
+  var rows: List<List<Text>> = [
+    ["command", definition.command],
+    ["every", roughly(definition.period)],
+    ["grace", roughly(definition.grace)],
+  ]
+
+  if definition.timeout is some(timeout) { rows.push(["timeout", roughly(timeout)]) }
+  for check in definition.checks { rows.push(["check", check]) }
+  last_success = chore.last_success.map(at => "{roughly(conditions.now - at)} ago") else "never"
+  rows.push(["succeeded", last_success])
+  rows.push(["due", due(chore, conditions.now)])
+  rows.push(["state", state(schedule, name, chore, conditions)])
+  if chore.failures is some(failures) {
+    rows.push(["failures", "{failures.count} in a row; the last {ending(failures.latest.ending)}"])
+    for line in failures.latest.output.lines() { rows.push(["output", line.replace("\t", " ")]) }
+  }
+
+  unicode.format_table(rows, [])
+}
+
 pub fn refusal(reason: Refusal, name: Str) -> Text {
   match reason {
     :name_taken => "there's already a chore named {name}; use `replace` to change it"

@@ -19,6 +19,7 @@ type Action =
   | replace(name: Name, command: ShellLine, ChoreOptions)  // redefine a chore, and keep its age
   | remove(name: Name)  // forget a chore, and stop it if it's running
   | status  // say why each chore is waiting
+  | show(name: Name)  // print a chore's settings and how its last run went
 
 Action is cli.Cli
 
@@ -108,5 +109,6 @@ fn main() -> u8 {
     :replace(name, command, options) => send(folder, :replace(entry(name, command, options)))
     :remove(name) => send(folder, :remove(Named { name }))
     :status => send(folder, :status)
+    :show(name) => send(folder, :show(Named { name }))
   }
 }

@@ -388,3 +388,28 @@ test "a run that hangs is stopped at its timeout, and counts as failed" {
     expect started() == "hang next" and chores("status").contains("its last run ran out of time")
   })
 }
+
+test "show prints a chore's settings, and the output of a run that failed" {
+  on_laptop(() => {
+    script("power")
+    script("rsync -a src dest", exit_code: 11, prints: "copying\ndisk full\n")
+    _ = start_daemon()
+    _ = chores("add backup 'rsync -a src dest' --every 1w --grace 0s --timeout 90m --check power")
+    wait(1m + 2500ms)
+    expect chores("show backup") == """
+      command    rsync -a src dest
+      every      7d
+      grace      0s
+      timeout    1h 30m
+      check      power
+      succeeded  never
+      due        1m 2s ago
+      state      will retry in 3m 59s, as its last run exited with 11 (1m ago): disk full
+      failures   1 in a row; the last exited with 11
+      output     copying
+      output     disk full
+
+      """
+    expect_refusal("show other", "there's no chore named other")
+  })
+}
