@@ -1,14 +1,77 @@
 #!/bin/sh
-# Tests the built program, $PROGRAM, with a real socket. It runs in an empty folder.
+# Tests the built program, $PROGRAM, with real processes and signals. It runs in an empty folder.
 set -eu
-export HOME="$PWD"
+export HOME="$PWD/home"
 unset XDG_STATE_HOME
+mkdir home
 
-"$PROGRAM" daemon &
-daemon=$!
-trap 'kill $daemon' EXIT
-for _ in $(seq 100); do "$PROGRAM" status > /dev/null 2>&1 && break; sleep 0.1; done
+fail() { echo "$*"; "$PROGRAM" status; exit 1; }
 
-"$PROGRAM" add backup true --every 1d --grace 1h
-"$PROGRAM" status | grep '^backup '
-test "$(stat -c %a .local/state/chores)" = 700
+# wait_for TEST...: waits up to 20 seconds for the test to pass.
+wait_for() {
+  for _ in $(seq 200); do
+    if "$@" > /dev/null 2>&1; then return; fi
+    sleep 0.1
+  done
+  fail "still not true: $*"
+}
+
+shows() { "$PROGRAM" show "$1" | grep -F -- "$2"; }
+is_gone() { ! grep -qs '^State:.[^Z]' "/proc/$(cat "home/$1")/status"; }
+
+start_daemon() {
+  "$PROGRAM" daemon --poll 100ms "$@" &
+  daemon=$!
+  wait_for "$PROGRAM" status
+}
+
+trap 'kill $daemon 2> /dev/null || true' EXIT
+start_daemon --max-load 100000 --settle 0s
+test "$(stat -c %a home/.local/state/chores)" = 700
+if "$PROGRAM" daemon; then fail "a second daemon started"; fi
+
+# A chore waits for its check, and then runs once, in the home folder.
+"$PROGRAM" add backup 'echo ran >> runs' --every 1d --grace 1h --check 'cat plugged-in'
+wait_for shows backup 'No such file'
+test ! -e home/runs
+touch home/plugged-in
+wait_for shows backup 'not due yet'
+
+# Failures are told apart, and only the end of a flood of output is kept.
+"$PROGRAM" add missing no-such-program --every 1d --grace 0s
+"$PROGRAM" add crash 'kill -KILL $$' --every 1d --grace 0s
+"$PROGRAM" add flood 'yes | head -c 100000000; printf "\377last words"; exit 3' --every 1d --grace 0s
+wait_for shows missing 'exited with 127'
+wait_for shows crash 'killed by signal 9'
+wait_for shows flood 'last words'
+test "$(wc -c < home/.local/state/chores/chores.json)" -lt 10000
+
+# A helper that a chore leaves running doesn't keep the run from ending.
+"$PROGRAM" add agent 'sleep 30 & echo $! > agent.pid' --every 1d --grace 0s
+wait_for shows agent 'not due yet'
+kill "$(cat home/agent.pid)"
+
+# A timeout stops all that the chore started, and is a failure even if the chore then exits with 0.
+"$PROGRAM" add slow 'trap "exit 0" TERM; setsid sleep 60 & echo $! > slow.pid; wait' \
+  --every 1d --grace 0s --timeout 1s
+wait_for shows slow 'ran out of time'
+wait_for is_gone slow.pid
+
+# However the daemon ends, the run ends with it, and is done again at the next start.
+"$PROGRAM" add long 'trap "touch cleaned; exit 0" TERM; sleep 60 & echo $! > long.pid; wait' \
+  --every 1d --grace 0s
+for signal in TERM KILL; do
+  wait_for test -s home/long.pid
+  kill -$signal $daemon
+  status=0
+  wait $daemon || status=$?
+  if [ $signal = TERM ]; then test $status = 0; test -e home/cleaned; fi
+  wait_for is_gone long.pid
+  rm home/long.pid
+  start_daemon --max-load 100000 --settle 0s
+done
+
+wait_for test -s home/long.pid
+"$PROGRAM" remove long
+wait_for is_gone long.pid
+test "$(cat home/runs)" = ran
