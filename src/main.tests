@@ -1,7 +1,8 @@
 // These tests run the real daemon and its clients on a simulated machine.
 import exec { Script }
+import sockets { Sockets }
 import tasks
-import unix
+import unix { Process }
 import server/scenarios {
   CommandResult, HostProcess, becomes_true, move_clock, power_loss, read_file, run_command,
   set_disk_fault, start_command, wait, write_file,
@@ -411,5 +412,32 @@ test "show prints a chore's settings, and the output of a run that failed" {
 
       """
     expect_refusal("show other", "there's no chore named other")
+  })
+}
+
+fn next_peer_is(user: Int) {
+  Sockets.peer_credentials.answer_next(:known(sockets.Credentials {
+    process: 7,
+    user,
+    group: user,
+  }))
+}
+
+test "a client doesn't talk to another user's daemon" {
+  on_laptop(() => {
+    _ = start_daemon()
+    next_peer_is(1001)
+    expect run_command("add a a --every 1d --grace 0s").stderr.contains("belongs to another user")
+    expect chores("status") == "no chores\n"
+  })
+}
+
+test "the daemon doesn't talk to another user's client" {
+  on_laptop(() => {
+    daemon = start_daemon()
+    next_peer_is(Process.user())  // The client asks first.
+    next_peer_is(1001)
+    expect run_command("add a a --every 1d --grace 0s").exit_code == 1
+    expect daemon.stderr().contains("turned away") and chores("status") == "no chores\n"
   })
 }

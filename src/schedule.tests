@@ -121,3 +121,59 @@ test "a removed chore's run isn't credited to a new chore of the same name" {
   schedule.finish(ended(1s, :exited(0)))
   expect schedule.advance(quiet(1s)) == :run("a", daily("new"))
 }
+
+type Step = pass_hours(u8) | set_load(is_low: Bool) | set_power(Bool) | set_broken(Bool)
+
+data Job { name: Name, period: Duration, grace: Duration, needs_power: Bool }
+
+const jobs: List<Job> = [
+  Job { name: "backup", period: 24h, grace: 6h, needs_power: true },
+  Job { name: "index", period: 24h, grace: 48h, needs_power: false },
+  Job { name: "trim", period: 168h, grace: 0s, needs_power: false },
+]
+
+// The model is written from the spec. Its steps are an hour or more apart, and it has at most three
+// failures in a row, so a rest is always over by the next step.
+test "the chores that run, and their order, match a plain model" (steps: List<Step>) {
+  var schedule = schedule_of([]), due = Map<Text, Duration>(), failures = 0
+  for job in jobs {
+    checks: List<ShellLine> = if job.needs_power { ["power"] } else { [] }
+    schedule.add(
+      job.name,
+      Definition { command: "true", period: job.period, grace: job.grace, checks },
+      at(0s),
+    )
+    due[job.name] = 0s
+  }
+
+  var now = 0s, is_low = false, has_power = false, is_broken = false
+  for step in steps {
+    now += 1h
+    match step {
+      :pass_hours(hours) => now += 1h * Int(hours)
+      :set_load(value) => is_low = value
+      :set_power(value) => has_power = value
+      :set_broken(value) => is_broken = value
+    }
+
+    var failing = List<Text>(), expected = List<Text>()
+    if not has_power { failing.push("power") }
+    if is_broken and failures < 3 { failing.push("index") }
+    for job in jobs.sorted_by(job => due[job.name]) {
+      late = now - due[job.name]
+      if late < 0s or (not is_low and late < job.grace) or (job.needs_power and not has_power) {
+        continue
+      }
+
+      expected.push(job.name)
+      if not failing.has(job.name) { due[job.name] = now + job.period }
+      if job.name == "index" {
+        failures = if failing.has("index") { failures + 1 } else { 0 }
+      }
+    }
+
+    schedule.begin_round()
+    started = schedule.play(if is_low { quiet(now) } else { busy(now) }, failing)
+    expect started.words().filter(word => word != "power").join(" ") == expected.join(" ")
+  }
+}
