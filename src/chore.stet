@@ -58,7 +58,11 @@ pub fn Chore.new(take definition: Definition, now: Moment) -> Chore {
 pub fn Chore.overdue(self, now: Moment) -> Duration {
   // It's due once a whole period has passed since its last success, or at once if it has had none.
   claim if @last_success is some(at) { (result >= 0s) == (now - at >= @definition.period) }
-  claim if @last_success is none { (result >= 0s) == (now >= @added) }
+  claim if @last_success is some(at) {
+    result == now - at - @definition.period
+  } else {
+    result == now - @added
+  }
 
   if @last_success is some(at) { now - at - @definition.period } else { now - @added }
 }

@@ -142,7 +142,10 @@ fn Daemon.change(
   name: Str,
   apply: fn(edit Schedule) fails Refusal,
 ) -> Reply {
-  claim if result.ok { io.save_private returned _ }
+  claim if result.ok {
+    last store.save(_, saved) returned _ and identical(saved, @schedule.chores)
+  }
+
   claim if not result.ok { identical(@schedule, old @schedule) }
 
   var changed = @schedule

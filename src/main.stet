@@ -12,6 +12,13 @@ import ./protocol { Entry, Named, Request }
 import ./schedule { Name }
 import ./shell
 
+// No command is started but the one that the schedule has just chosen.
+claim before shell.Shell.start(_, launch) {
+  last schedule.Schedule.advance returned some(chosen) and chosen == launch
+}
+
+claim never uses Exec.spawn except [shell.Shell.start]
+
 // Runs daily and weekly chores at quiet moments, on a machine that's often off.
 type Action =
   | daemon(DaemonOptions)  // run the chores as they fall due

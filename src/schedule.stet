@@ -60,6 +60,12 @@ pub fn Schedule.add(edit self, name: Name, take definition: Definition, now: Mom
 }
 
 pub fn Schedule.replace(edit self, name: Name, take definition: Definition) {
+  claim every other, was in old @chores {
+    @chores.get(other) is some(chore)
+      and chore.added == was.added
+      and chore.last_success == was.last_success
+  }
+
   // The old command's success would be taken for the new one's.
   if @activity is :running(active, _) and active == name { fail Refusal.is_running }
   edit chore = @chores.get(name) else fail Refusal.no_such_chore
@@ -115,6 +121,18 @@ pub fn Schedule.next(self, conditions: Conditions) -> Name? {
 
   var best: Name? = none, best_overdue = 0s
   for name, chore in @chores {
+    invariant if best is some(chosen) {
+      @chores.get(chosen) is some(first)
+        and @obstacle(chosen, first, conditions) is none
+        and best_overdue == first.overdue(conditions.now)
+    }
+
+    invariant every seen, other in @chores {
+      if not _rest.has(seen) and @obstacle(seen, other, conditions) is none {
+        best is not none and other.overdue(conditions.now) <= best_overdue
+      }
+    }
+
     if @obstacle(name, chore, conditions) is not none { continue }
     overdue = chore.overdue(conditions.now)
     if best is none or overdue > best_overdue {
@@ -139,6 +157,12 @@ pub fn Schedule.advance(edit self, conditions: Conditions) -> Launch? {
       and @chores.get(name)?.definition == definition
       and definition.checks.all(check => (old @passed).has(check))
       and @activity == :running(name, conditions.now)
+  }
+
+  // Nothing runs twice in a period, or on a busy machine while it could still wait.
+  claim if result is some(:run(name, definition)) and @chores.get(name)?.last_success is some(at) {
+    conditions.now - at >= definition.period
+      and (conditions.load is :low or conditions.now - at - definition.period >= definition.grace)
   }
 
   claim if result is some(:check(check)) { @activity is :checking(_, current) and current == check }
@@ -178,6 +202,20 @@ pub fn Schedule.finish(edit self, take outcome: Outcome) {
       or (old @activity is :checking(_, current)
         and current == check
         and outcome.ending == :exited(0))
+  }
+
+  // A success resets the age of the chore that was running, and nothing else changes any age.
+  claim every name, was in old @chores {
+    @chores.get(name) is some(chore)
+      and chore.added == was.added
+      and chore.last_success
+        == if old @activity is :running(active, _)
+            and active == name
+            and outcome.ending == :exited(0) {
+              some(outcome.at)
+            } else {
+              was.last_success
+            }
   }
 
   match copy @activity {

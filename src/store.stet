@@ -21,6 +21,8 @@ pub fn read(file: Path) -> Chores {
 
 // Replaces the file durably and all at once, even if the daemon has just been told to stop.
 pub fn save(file: Path, chores: Chores) {
+  claim if succeeds { io.save_private returned _ }
+
   contents = json.pretty(json.encode(Saved { chores }))
   tasks.uncanceled(forever, () => io.save_private(file, contents))
 }
