@@ -60,6 +60,7 @@ pub fn Schedule.add(edit self, name: Name, take definition: Definition, now: Mom
 }
 
 pub fn Schedule.replace(edit self, name: Name, take definition: Definition) {
+  claim has_command(@activity) == has_command(old @activity)
   claim every other, was in old @chores {
     @chores.get(other) is some(chore)
       and chore.added == was.added
@@ -74,6 +75,9 @@ pub fn Schedule.replace(edit self, name: Name, take definition: Definition) {
 }
 
 pub fn Schedule.remove(edit self, name: Name) {
+  // A command that's being stopped still keeps the next one from starting.
+  claim has_command(@activity) == has_command(old @activity)
+
   if not @chores.has(name) { fail Refusal.no_such_chore }
   @abandon(name)
   @chores.retain((other, _) => other != name)
@@ -247,6 +251,7 @@ pub fn Schedule.begin_round(edit self) {
 // Forgets all that the checks have said, since the machine may have been unplugged as it slept. A
 // chore that's already running carries on.
 pub fn Schedule.wake(edit self) {
+  claim has_command(@activity) == has_command(old @activity)
   claim @passed.is_empty() and @activity is not :checking(_, _)
 
   @failed_checks.clear()
