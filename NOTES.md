@@ -13,3 +13,21 @@
 5. Chores run one at a time, the most overdue first, and one that can't start doesn't hold up the rest.
 6. Once I'm told that a chore was added or removed, no crash or power cut undoes that.
 7. No other user can add, remove or see my chores.
+
+## Other rules that a user would notice
+- Of two chores that are equally overdue, the one that was added first goes first.
+- A chore's checks run in order, and stop at the first that fails. They don't run while it's waiting for anything else.
+- A check that takes over 30 seconds has failed. Whatever a check leaves running is killed.
+- Checks and load only decide whether a chore starts. A run carries on if the machine is then unplugged, gets busy or sleeps.
+- A run ends when its shell exits. Processes that it leaves behind are left alone, unless the run was stopped.
+- A timeout doesn't count time spent asleep. A run that's stopped gets SIGTERM, and SIGKILL 10 seconds later, and isn't a success even if it then exits with 0.
+- Removing a running chore stops it. Replacing one is refused.
+- Replacing a chore keeps its age, and ends any rest after a failure.
+- Only the last 2 KiB of a failed run's output is kept, and none of a successful run's.
+- If the load can't be read, it doesn't count as low.
+- Setting the clock by over 2 seconds is treated as a sleep. Any of a chore's dates that are then in the future are pulled back to the present, so a wrong clock can make a chore run early, but once it's corrected no chore is more than a period from being due.
+- If a run's result can't be saved, the daemon carries on and keeps trying. If it crashes first, the chore runs again.
+- A damaged chores.json stops the daemon from starting, and is left as it is.
+- A period or a timeout is at least a second. A name has only ASCII letters, digits, dots, dashes and underscores.
+- A request is at most 1 MiB, and is refused if it has an unknown field. The daemon serves 64 clients at once, and drops one that's silent for 30 seconds.
+- A client exits with 1 if it's refused or gets no answer, and with 2 for a mistake in its command line. The daemon exits with 0 at SIGTERM, SIGINT or SIGHUP.
