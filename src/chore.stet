@@ -67,9 +67,34 @@ pub fn Chore.overdue(self, now: Moment) -> Duration {
   if @last_success is some(at) { now - at - @definition.period } else { now - @added }
 }
 
+// For the claims: the rest after this many failures in a row, unless the period is shorter.
+table full_rest(failure_count: Int) -> Duration {
+  1    => 5m
+  2    => 10m
+  3    => 20m
+  4    => 40m
+  5    => 80m
+  6    => 160m
+  7    => 320m
+  8    => 640m
+  9    => 1280m
+  else => 24h
+}
+
 // Returns how much longer the chore has to rest after a failed run, or none if it needn't. Without
 // a rest, a broken chore would stay the most overdue one, and nothing else would ever run.
 pub fn Chore.rest_left(self, now: Moment) -> Duration? {
+  claim if @failures is some(failures) {
+    rest = min(full_rest(failures.count), @definition.period)
+    rested = now - failures.latest.at
+    if rested < rest { result == rest - rested } else { result is none }
+  }
+
+  // A chore that has just failed always steps aside.
+  claim if @failures is some(failures) and now - failures.latest.at < min(@definition.period, 5m) {
+    result is not none
+  }
+
   // Failing never puts a chore off for more than a day, or for more than its period.
   claim if result is not none {
     @failures is some(failures) and now - failures.latest.at < min(@definition.period, 24h)
@@ -82,8 +107,13 @@ pub fn Chore.rest_left(self, now: Moment) -> Duration? {
 }
 
 fn retry_delay(failure_count: Int) -> Duration {
+  require failure_count >= 1
+  claim result == full_rest(failure_count)
+
   var delay = first_retry_delay
-  for _ in 1..failure_count {
+  for count in 1..failure_count {
+    invariant min(delay, max_retry_delay) == full_rest(count)
+
     if delay >= max_retry_delay { break }
     delay = delay * 2
   }
@@ -97,6 +127,15 @@ pub fn Chore.record_run(edit self, take outcome: Outcome) {
     == if outcome.ending == :exited(0) { some(outcome.at) } else { old @last_success }
   claim @added == old @added and @definition == old @definition
 
+  // Any other ending begins a rest, however the run failed.
+  claim if outcome.ending == :exited(0) {
+    @failures is none
+  } else {
+    @failures is some(failures)
+      and failures.latest == outcome
+      and failures.count == ((old @failures)?.count else 0) + 1
+  }
+
   if outcome.is_success() {
     @last_success = outcome.at
     @failures = none
@@ -109,6 +148,7 @@ pub fn Chore.record_run(edit self, take outcome: Outcome) {
 // The chore keeps its age. Its failures are forgotten, since the change may be what mends them.
 pub fn Chore.redefine(edit self, take definition: Definition) {
   claim @added == old @added and @last_success == old @last_success
+  claim @definition == definition and @failures is none
 
   @definition = definition
   @failures = none
@@ -125,6 +165,17 @@ pub fn Chore.rewind(edit self, now: Moment) -> Bool {
   } else {
     @last_success is none
   }
+
+  // A rest carries on, from now at the latest.
+  claim if old @failures is some(was) {
+    @failures is some(failures)
+      and failures.count == was.count
+      and failures.latest.at == min(was.latest.at, now)
+  } else {
+    @failures is none
+  }
+
+  claim result == (self != old self)
 
   var was_ahead = pull_back(edit @added, now)
   if edit @last_success is some(at) and pull_back(edit at, now) { was_ahead = true }
