@@ -121,20 +121,22 @@ fn retry_delay(failure_count: Int) -> Duration {
   min(delay, max_retry_delay)
 }
 
-pub fn Chore.record_run(edit self, take outcome: Outcome) {
-  // Only a successful run resets the chore's age.
-  claim @last_success
-    == if outcome.ending == :exited(0) { some(outcome.at) } else { old @last_success }
-  claim @added == old @added and @definition == old @definition
+// Only a successful run resets the chore's age. Any other ending begins a rest.
+pub spec fn is_after_run(was: Chore, chore: Chore, outcome: Outcome) -> Bool {
+  chore.added == was.added
+    and chore.definition == was.definition
+    and if outcome.ending == :exited(0) {
+      chore.last_success == outcome.at and chore.failures is none
+    } else {
+      chore.last_success == was.last_success
+        and chore.failures is some(failures)
+        and failures.latest == outcome
+        and failures.count == (was.failures?.count else 0) + 1
+    }
+}
 
-  // Any other ending begins a rest, however the run failed.
-  claim if outcome.ending == :exited(0) {
-    @failures is none
-  } else {
-    @failures is some(failures)
-      and failures.latest == outcome
-      and failures.count == ((old @failures)?.count else 0) + 1
-  }
+pub fn Chore.record_run(edit self, take outcome: Outcome) {
+  claim is_after_run(old self, self, outcome)
 
   if outcome.is_success() {
     @last_success = outcome.at
@@ -154,27 +156,21 @@ pub fn Chore.redefine(edit self, take definition: Definition) {
   @failures = none
 }
 
+// Each date that was in the future is now the present, and the others are as they were.
+pub spec fn is_rewound(was: Chore, chore: Chore, now: Moment) -> Bool {
+  chore.definition == was.definition
+    and chore.added == min(was.added, now)
+    and chore.last_success == was.last_success.map(at => min(at, now))
+    and chore.failures?.count == was.failures?.count
+    and chore.failures?.latest.at == was.failures.map(failures => min(failures.latest.at, now))
+}
+
 // Pulls any date that's in the future back to now, and returns whether there was one. Otherwise a
 // run under a clock that was years ahead would put the chore off for years.
 pub fn Chore.rewind(edit self, now: Moment) -> Bool {
   // The chore is then due within one period, and it has become no younger.
   claim @overdue(now) >= -@definition.period
-  claim @added == min(old @added, now) and @definition == old @definition
-  claim if old @last_success is some(at) {
-    @last_success == min(at, now)
-  } else {
-    @last_success is none
-  }
-
-  // A rest carries on, from now at the latest.
-  claim if old @failures is some(was) {
-    @failures is some(failures)
-      and failures.count == was.count
-      and failures.latest.at == min(was.latest.at, now)
-  } else {
-    @failures is none
-  }
-
+  claim is_rewound(old self, self, now)
   claim result == (self != old self)
 
   var was_ahead = pull_back(edit @added, now)

@@ -1,6 +1,6 @@
 // Decides which command starts next, and why each of the other chores has to wait. It uses no
 // ports.
-import ./chore { Chore, Definition, Outcome, ShellLine }
+import ./chore { Chore, Definition, Outcome, ShellLine, is_after_run, is_rewound }
 import ./load { Load }
 
 pub type Name = Text where is_name(it), "has to be letters, digits, dots, dashes and underscores"
@@ -50,16 +50,50 @@ pub type Schedule {
   // A pass isn't kept for a later attempt.
   claim @activity is :checking(_, _) | :between_checks(_) or @passed.is_empty()
 
-pub fn Schedule.new(take chores: Chores) -> Schedule { Schedule { chores } }
+  // No chore is gained, lost or changed, except by the methods that say exactly how.
+  claim every method except [add, replace, remove, finish, rewind] {
+    identical(@chores, old @chores)
+  }
+
+// Every chore but this one is as it was, and no other has appeared.
+spec fn differ_only_at(name: Name, was: Chores, now: Chores) -> Bool {
+  every other: Name { other == name or now.get(other) == was.get(other) }
+}
+
+pub fn Schedule.new(take chores: Chores) -> Schedule {
+  claim identical(result.chores, chores)
+  claim result.activity is :idle and result.failed_checks.is_empty()
+
+  Schedule { chores }
+}
 
 pub type Refusal = name_taken | no_such_chore | is_running
 
 pub fn Schedule.add(edit self, name: Name, take definition: Definition, now: Moment) {
+  claim fails == (old @chores).has(name)
+  claim if fails { identical(self, old self) }
+  claim differ_only_at(name, old @chores, @chores)
+  claim if succeeds {
+    @chores.get(name) is some(chore)
+      and chore.definition == definition
+      and chore.added == now
+      and chore.last_success is none
+      and chore.failures is none
+  }
+
   if @chores.has(name) { fail Refusal.name_taken }
   @chores[name] = Chore.new(definition, now)
 }
 
 pub fn Schedule.replace(edit self, name: Name, take definition: Definition) {
+  spec is_running = old @activity is :running(active, _) and active == name
+  claim succeeds == ((old @chores).has(name) and not is_running)
+  claim if fails { identical(self, old self) }
+  claim differ_only_at(name, old @chores, @chores)
+  claim if succeeds {
+    @chores.get(name) is some(chore) and chore.definition == definition and chore.failures is none
+  }
+
   claim has_command(@activity) == has_command(old @activity)
   claim every other, was in old @chores {
     @chores.get(other) is some(chore)
@@ -75,6 +109,10 @@ pub fn Schedule.replace(edit self, name: Name, take definition: Definition) {
 }
 
 pub fn Schedule.remove(edit self, name: Name) {
+  claim succeeds == (old @chores).has(name)
+  claim if fails { identical(self, old self) }
+  claim not @chores.has(name) and differ_only_at(name, old @chores, @chores)
+
   // A command that's being stopped still keeps the next one from starting.
   claim has_command(@activity) == has_command(old @activity)
 
@@ -222,6 +260,16 @@ pub fn Schedule.finish(edit self, take outcome: Outcome) {
             }
   }
 
+  // The outcome goes to the chore that was running, so that it rests if it failed.
+  claim if old @activity is :running(name, _) {
+    differ_only_at(name, old @chores, @chores)
+      and (old @chores).get(name) is some(was)
+      and @chores.get(name) is some(chore)
+      and is_after_run(was, chore, outcome)
+  } else {
+    identical(@chores, old @chores)
+  }
+
   match copy @activity {
     :checking(name, check) if outcome.is_success() => {
       @activity = :between_checks(name)
@@ -264,6 +312,13 @@ pub fn Schedule.wake(edit self) {
 
 // Mends the dates that are in the future, and returns whether there were any.
 pub fn Schedule.rewind(edit self, now: Moment) -> Bool {
+  claim every name, _ in @chores { (old @chores).has(name) }
+  claim every name, was in old @chores {
+    @chores.get(name) is some(chore) and is_rewound(was, chore, now)
+  }
+
+  claim result == any name, was in old @chores { @chores.get(name) != was }
+
   var was_ahead = false
   for _, edit chore in @chores {
     if chore.rewind(now) { was_ahead = true }
