@@ -36,6 +36,14 @@ pub table has_command(activity: Activity) -> Bool {
   :checking(_, _) or :running(_, _) or :stopping => true
 }
 
+// The chore whose checks or run are under way.
+spec fn attempted(activity: Activity) -> Name? {
+  match activity {
+    :checking(name, _) | :between_checks(name) | :running(name, _) => name
+    :idle | :stopping => none
+  }
+}
+
 // A command for the daemon to start.
 pub type Launch = check(ShellLine) | run(name: Name, definition: Definition)
 
@@ -49,6 +57,24 @@ pub type Schedule {
 }
   // A pass isn't kept for a later attempt.
   claim @activity is :checking(_, _) | :between_checks(_) or @passed.is_empty()
+
+  // An attempt is on a chore that's in the schedule, and only that chore's checks are run for it.
+  claim if attempted(@activity) is some(name) {
+    @chores.get(name) is some(chore)
+      and (every check in @passed { chore.definition.checks.has(check) })
+      and if @activity is :checking(_, check) { chore.definition.checks.has(check) }
+  }
+
+  // Only `advance` and `finish` take an attempt further. Any other method either gives it up, or
+  // leaves it just as it was, with the same definition.
+  claim every pub method except [advance, finish] {
+    has_command(@activity) == has_command(old @activity)
+      and if attempted(@activity) is some(name) {
+        @activity == old @activity
+          and identical(@passed, old @passed)
+          and @chores.get(name)?.definition == (old @chores).get(name)?.definition
+      }
+  }
 
   // No chore is gained, lost or changed, except by the methods that say exactly how.
   claim every method except [add, replace, remove, finish, rewind] {
@@ -103,9 +129,9 @@ pub fn Schedule.replace(edit self, name: Name, take definition: Definition) {
 
   // The old command's success would be taken for the new one's.
   if @activity is :running(active, _) and active == name { fail Refusal.is_running }
-  edit chore = @chores.get(name) else fail Refusal.no_such_chore
-  chore.redefine(definition)
+  if not @chores.has(name) { fail Refusal.no_such_chore }
   @abandon(name)
+  @chores[name].redefine(definition)
 }
 
 pub fn Schedule.remove(edit self, name: Name) {
@@ -207,8 +233,25 @@ pub fn Schedule.advance(edit self, conditions: Conditions) -> Launch? {
       and (conditions.load is :low or conditions.now - at - definition.period >= definition.grace)
   }
 
-  claim if result is some(:check(check)) { @activity is :checking(_, current) and current == check }
+  // Passes only count for the chore that they were run for, even if another has the same check.
+  claim if result is some(:run(name, definition)) and not definition.checks.is_empty() {
+    old @activity == :between_checks(name)
+  }
+
+  claim if not @passed.is_empty() { attempted(@activity) == attempted(old @activity) }
+
+  // A check is the next chore's. None is repeated within an attempt, so they come to an end.
+  claim if result is some(:check(check)) {
+    (old self).next(conditions) is some(name)
+      and @activity == :checking(name, check)
+      and not @passed.has(check)
+      and if old @activity == :between_checks(name) { identical(@passed, old @passed) }
+  }
+
+  // Passes aren't kept while a chore waits.
+  claim @activity is not :between_checks(_)
   claim every check in @passed { (old @passed).has(check) }
+  claim if result is none and has_command(old @activity) { identical(self, old self) }
   claim identical(@chores, old @chores)
 
   if has_command(@activity) { return none }
@@ -229,6 +272,9 @@ pub fn Schedule.advance(edit self, conditions: Conditions) -> Launch? {
 }
 
 fn Schedule.end_attempt(edit self, take activity: Activity) {
+  proved require activity is :idle | :stopping
+    or (activity is :running(name, _) and @chores.has(name))
+
   @passed.clear()
   @activity = activity
 }
@@ -237,6 +283,13 @@ fn Schedule.end_attempt(edit self, take activity: Activity) {
 pub fn Schedule.finish(edit self, take outcome: Outcome) {
   require has_command(@activity)
   claim not has_command(@activity)
+
+  // The attempt only goes on after a check that exited with 0, and stays with the same chore.
+  claim if old @activity is :checking(name, check) and outcome.ending == :exited(0) {
+    @activity == :between_checks(name) and @passed.has(check) and @passed.has_all(old @passed)
+  } else {
+    @activity is :idle
+  }
 
   // A check only counts as passed if it was the one running, and it exited with 0.
   claim every check in @passed {

@@ -87,6 +87,29 @@ test "a chore goes back to waiting if the load rises during its checks" {
   expect schedule.play(quiet(1h)) == "power backup"
 }
 
+test "one chore's pass doesn't count for another that has the same check" {
+  urgent = Chore.new(Definition { ..daily("true"), grace: 0s, checks: ["power"] }, at(1h))
+  var schedule = schedule_of([("patient", checked(0s, ["power"])), ("urgent", urgent)])
+  expect schedule.advance(quiet(2h)) == :check("power")
+  schedule.finish(ended(2h, :exited(0)))
+  expect schedule.play(busy(2h)) == "power urgent"
+}
+
+test "a sleep or a replacement starts the checks over, during a check or after it" {
+  var schedule = schedule_of([("a", checked(0s, ["power"]))])
+  _ = schedule.advance(quiet(0s))
+  has_ended = each(false, true)
+  if has_ended { schedule.finish(ended(0s, :exited(0))) }
+  if each(false, true) {
+    schedule.wake()
+  } else {
+    schedule.replace("a", Definition { ..daily("new"), checks: ["power"] })
+  }
+
+  if not has_ended { schedule.finish(ended(0s, :exited(0))) }
+  expect schedule.play(quiet(0s)) == "power a"
+}
+
 test "a name can only be added once, and only a known one can be replaced or removed" {
   var schedule = schedule_of([])
   schedule.add("a", daily("true"), at(0s))
