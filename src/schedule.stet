@@ -76,13 +76,25 @@ pub type Schedule {
       }
   }
 
+  // A chore is only blocked by a check of its own that failed.
+  claim every name, failed in @failed_checks {
+    @chores.get(name) is some(chore)
+      and chore.definition.checks.has(failed.command)
+      and failed.outcome.ending != :exited(0)
+  }
+
+  // No chore is blocked or let go, except by the methods that say exactly when.
+  claim every pub method except [replace, remove, finish, begin_round, wake] {
+    identical(@failed_checks, old @failed_checks)
+  }
+
   // No chore is gained, lost or changed, except by the methods that say exactly how.
   claim every method except [add, replace, remove, finish, rewind] {
     identical(@chores, old @chores)
   }
 
-// Every chore but this one is as it was, and no other has appeared.
-spec fn differ_only_at(name: Name, was: Chores, now: Chores) -> Bool {
+// Every entry but this one is as it was, and no other has appeared.
+spec fn differ_only_at<T: Equal>(name: Name, was: Map<Name, T>, now: Map<Name, T>) -> Bool {
   every other: Name { other == name or now.get(other) == was.get(other) }
 }
 
@@ -120,6 +132,8 @@ pub fn Schedule.replace(edit self, name: Name, take definition: Definition) {
     @chores.get(name) is some(chore) and chore.definition == definition and chore.failures is none
   }
 
+  claim if succeeds { not @failed_checks.has(name) }
+  claim differ_only_at(name, old @failed_checks, @failed_checks)
   claim has_command(@activity) == has_command(old @activity)
   claim every other, was in old @chores {
     @chores.get(other) is some(chore)
@@ -138,6 +152,7 @@ pub fn Schedule.remove(edit self, name: Name) {
   claim succeeds == (old @chores).has(name)
   claim if fails { identical(self, old self) }
   claim not @chores.has(name) and differ_only_at(name, old @chores, @chores)
+  claim differ_only_at(name, old @failed_checks, @failed_checks)
 
   // A command that's being stopped still keeps the next one from starting.
   claim has_command(@activity) == has_command(old @activity)
@@ -233,6 +248,12 @@ pub fn Schedule.advance(edit self, conditions: Conditions) -> Launch? {
       and (conditions.load is :low or conditions.now - at - definition.period >= definition.grace)
   }
 
+  // A broken chore is never started straight after it failed, which leaves room for the others.
+  claim if result is some(:run(name, definition))
+      and @chores.get(name)?.failures is some(failures) {
+    conditions.now - failures.latest.at >= min(definition.period, 5m)
+  }
+
   // Passes only count for the chore that they were run for, even if another has the same check.
   claim if result is some(:run(name, definition)) and not definition.checks.is_empty() {
     old @activity == :between_checks(name)
@@ -323,6 +344,15 @@ pub fn Schedule.finish(edit self, take outcome: Outcome) {
     identical(@chores, old @chores)
   }
 
+  // A failed check blocks that chore alone, and the end of any run begins a new round.
+  claim match old @activity {
+    :checking(name, command) if outcome.ending != :exited(0) => @failed_checks.get(name)
+        == FailedCheck { command, outcome }
+      and differ_only_at(name, old @failed_checks, @failed_checks)
+    :running(_, _) => @failed_checks.is_empty()
+    else => identical(@failed_checks, old @failed_checks)
+  }
+
   match copy @activity {
     :checking(name, check) if outcome.is_success() => {
       @activity = :between_checks(name)
@@ -346,6 +376,18 @@ pub fn Schedule.finish(edit self, take outcome: Outcome) {
 // Gives the chores whose checks failed another try. It does nothing until the present round is
 // over, or a few slow checks that keep failing could use up all of the time.
 pub fn Schedule.begin_round(edit self) {
+  claim if old @activity is :idle { @failed_checks.is_empty() } else { identical(self, old self) }
+
+  // Whatever its checks said before, a chore that's out of grace and rested is ready again.
+  claim every name, chore in @chores {
+    every conditions: Conditions {
+      is_late = chore.overdue(conditions.now) >= chore.definition.grace
+      if @activity is :idle and is_late and chore.rest_left(conditions.now) is none {
+        @obstacle(name, chore, conditions) is none
+      }
+    }
+  }
+
   if @activity is :idle { @failed_checks.clear() }
 }
 
@@ -354,6 +396,8 @@ pub fn Schedule.begin_round(edit self) {
 pub fn Schedule.wake(edit self) {
   claim has_command(@activity) == has_command(old @activity)
   claim @passed.is_empty() and @activity is not :checking(_, _)
+  claim @failed_checks.is_empty()
+  claim if old @activity is :running(_, _) { @activity == old @activity }
 
   @failed_checks.clear()
   match @activity {
