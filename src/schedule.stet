@@ -76,6 +76,11 @@ pub type Schedule {
       }
   }
 
+  // Only a change to its own chore or a sleep can give an attempt up.
+  claim every pub method except [advance, finish, replace, remove, wake] {
+    @activity == old @activity
+  }
+
   // A chore is only blocked by a check of its own that failed.
   claim every name, failed in @failed_checks {
     @chores.get(name) is some(chore)
@@ -134,6 +139,7 @@ pub fn Schedule.replace(edit self, name: Name, take definition: Definition) {
 
   claim if succeeds { not @failed_checks.has(name) }
   claim differ_only_at(name, old @failed_checks, @failed_checks)
+  claim if attempted(old @activity) != name { @activity == old @activity }
   claim has_command(@activity) == has_command(old @activity)
   claim every other, was in old @chores {
     @chores.get(other) is some(chore)
@@ -153,6 +159,7 @@ pub fn Schedule.remove(edit self, name: Name) {
   claim if fails { identical(self, old self) }
   claim not @chores.has(name) and differ_only_at(name, old @chores, @chores)
   claim differ_only_at(name, old @failed_checks, @failed_checks)
+  claim if attempted(old @activity) != name { @activity == old @activity }
 
   // A command that's being stopped still keeps the next one from starting.
   claim has_command(@activity) == has_command(old @activity)

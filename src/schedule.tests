@@ -15,6 +15,13 @@ test "the most overdue chore goes first, and the older entry wins a tie" {
   expect schedule.next(quiet(3h)) == "c"
 }
 
+test "removing or replacing a chore doesn't change who wins a tie" {
+  var schedule = schedule_of([("a", due_at(0s)), ("b", due_at(0s)), ("c", due_at(0s))])
+  schedule.remove("a")
+  schedule.replace("b", daily("new"))
+  expect schedule.play(quiet(0s)) == "b c"
+}
+
 test "a chore waits for low load until its grace time has passed" {
   schedule = schedule_of([("a", due_at(0s))])
   load = each(Load.high(3, 1), Load.settling, Load.unreadable)
