@@ -24,7 +24,14 @@ type Daemon {
   awake_since: MonotonicTime,
   // Whether the file may differ from the schedule.
   needs_save: Bool = false,
+  // A round that falls due in the middle of an attempt begins once that's over.
+  is_round_due: Bool = false,
 }
+  // The next round is never set for more than one interval from now.
+  claim every method {
+    @next_round == old @next_round
+      or any Clock.monotonic() returned now { @next_round == now + @options.poll }
+  }
 
 // Serves until the task is canceled. A run that's cut short by that isn't recorded, even if it then
 // exits with 0, so it's still due at the next start.
@@ -59,13 +66,29 @@ pub fn run(socket: Path, file: Path, options: Options) {
 
 fn Daemon.work(edit self) {
   if @shell.take_outcome() is some(outcome) { @finish(outcome) }
-  if Clock.monotonic() >= @next_round {
+  @begin_round_if_due(Clock.monotonic())
+  @follow_schedule()
+}
+
+fn Daemon.begin_round_if_due(edit self, now: MonotonicTime) {
+  // A round that's due lets every blocked chore try again, or else it stays due.
+  spec is_due = old @is_round_due or now >= old @next_round
+  claim if is_due and old @schedule.activity is :idle {
+    @schedule.failed_checks.is_empty() and not @is_round_due
+  } else {
+    identical(@schedule, old @schedule) and @is_round_due == is_due
+  }
+
+  if now >= @next_round {
     if @needs_save { @save() }
-    @schedule.begin_round()
+    @is_round_due = true
     @next_round = Clock.monotonic() + @options.poll
   }
 
-  @follow_schedule()
+  if @is_round_due and @schedule.activity is :idle {
+    @schedule.begin_round()
+    @is_round_due = false
+  }
 }
 
 fn Daemon.follow_schedule(edit self) {
@@ -78,6 +101,10 @@ fn Daemon.follow_schedule(edit self) {
 }
 
 fn Daemon.finish(edit self, outcome: Outcome) {
+  // Nothing but a failed check puts the next round off.
+  claim (old @schedule.activity is :checking(_, _) and outcome.ending != :exited(0))
+    or (@next_round == old @next_round and @is_round_due == old @is_round_due)
+
   activity = @schedule.activity
   @schedule.finish(outcome)
   if activity is :running(name, _) {
@@ -86,7 +113,10 @@ fn Daemon.finish(edit self, outcome: Outcome) {
   }
 
   // A check that has just failed isn't repeated until a whole interval has passed.
-  @next_round = Clock.monotonic() + @options.poll
+  if activity is :checking(_, _) and not outcome.is_success() {
+    @next_round = Clock.monotonic() + @options.poll
+    @is_round_due = false
+  }
 }
 
 // If this fails, the daemon carries on from memory and tries again in each round.

@@ -263,6 +263,30 @@ test "checks that hang don't keep the other chores from running" {
   })
 }
 
+test "a failed check is repeated, even if another chore's checks keep being cut off by the load" {
+  on_laptop(() => {
+    script("power", exit_code: 1)
+    script("backup")
+    script("heavy", takes: each(2s, 8s))
+    _ = start_daemon("--settle 0s")
+    _ = chores("add backup backup --every 1d --grace 0s --check power")
+    add("index", "--check heavy")
+    wait(5s)
+    script("power")
+
+    // A status bar wakes the daemon, and each time the check itself takes the load over the limit.
+    for _ in 0..6 {
+      set_load(quiet)
+      _ = chores("status")
+      wait(1s)
+      set_load(busy)
+      wait(9s)
+    }
+
+    expect started().contains("power backup")
+  })
+}
+
 test "a run that's cut short is done again at the next start" {
   signal = each(unix.SignalKind.term, unix.SignalKind.kill)
   on_laptop(() => {
