@@ -12,6 +12,10 @@ import ./schedule { Conditions, Refusal, Schedule }
 import ./shell { Shell }
 import ./store
 
+// No check lasts this long, even one that has to be killed. So a longer gap during a chore's checks
+// means that the daemon itself was paused, as by Ctrl-Z, which stops neither clock.
+const max_gap_in_checks = 1m
+
 pub data Options { home: Path, max_load: load.Average, poll: Duration, settle: Duration }
 
 type Daemon {
@@ -126,7 +130,7 @@ fn Daemon.save(edit self) {
   @needs_save = false
 }
 
-// Reads the clocks and the load, and tells the schedule if the clock has jumped.
+// Reads the clocks and the load, and tells the schedule if its checks are out of date.
 fn Daemon.observe(edit self) -> Conditions {
   reading = clocks.read()
   if reading.has_jumped_since(@last_reading) {
@@ -135,6 +139,8 @@ fn Daemon.observe(edit self) -> Conditions {
     @awake_since = reading.steady
   }
 
+  is_checking = @schedule.activity is :checking(_, _) | :between_checks(_)
+  if is_checking and reading.steady - @last_reading.steady > max_gap_in_checks { @schedule.wake() }
   if @schedule.rewind(reading.wall) { @needs_save = true }
   @last_reading = reading
   has_settled = reading.steady - @awake_since >= @options.settle

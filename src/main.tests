@@ -369,6 +369,32 @@ test "a check that passed before a sleep doesn't count after it" {
   })
 }
 
+test "a check that passed while the daemon was paused doesn't count once it resumes" {
+  on_laptop(() => {
+    for line in ["power", "backup"] { script(line, takes: 5s) }
+    daemon = start_daemon()
+    _ = chores("add backup backup --every 1d --grace 0s --check power")
+    wait(1s)
+    daemon.signal(:stop)
+    wait(each(61s, 3h))
+
+    script("power", exit_code: 1)
+    daemon.signal(:cont)
+    wait(10s)
+    expect started() == "power power"
+  })
+}
+
+test "a slow check isn't taken for a pause, even if the daemon has nothing else to wake for" {
+  on_laptop(() => {
+    for line in ["power", "wifi", "disk", "backup"] { script(line, takes: 29s) }
+    _ = start_daemon("--poll 1h")
+    _ = chores("add backup backup --every 1d --grace 0s --check power --check wifi --check disk")
+    wait(2m)
+    expect started() == "power wifi disk backup"
+  })
+}
+
 test "a run that spans a long sleep carries on, and is the only one" {
   on_laptop(() => {
     script("backup", takes: 5m)
