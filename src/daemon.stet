@@ -12,6 +12,8 @@ import ./schedule { Conditions, Refusal, Schedule }
 import ./shell { Shell }
 import ./store
 
+const load_file: Path = "/proc/loadavg"
+
 // No check lasts this long, even one that has to be killed. So a longer gap during a chore's checks
 // means that the daemon itself was paused, as by Ctrl-Z, which stops neither clock.
 const max_gap_in_checks = 1m
@@ -96,6 +98,9 @@ fn Daemon.begin_round_if_due(edit self, now: MonotonicTime) {
 }
 
 fn Daemon.follow_schedule(edit self) {
+  // Whatever the schedule chooses is started.
+  claim after Schedule.advance returned some(launch) { Shell.start(_, launch) called }
+
   if tasks.is_canceled() { return }
   conditions = @observe()
   if @schedule.activity is :stopping { @shell.stop() }
@@ -132,6 +137,30 @@ fn Daemon.save(edit self) {
 
 // Reads the clocks and the load, and tells the schedule if its checks are out of date.
 fn Daemon.observe(edit self) -> Conditions {
+  // The time and the load are both read in this call, and judged by the owner's options.
+  claim last clocks.read returned reading
+    and @last_reading == reading
+    and result.now == reading.wall
+  claim last read_load(limit, has_settled) returned judged
+    and result.load == judged
+    and limit == @options.max_load
+    and has_settled == (@last_reading.steady - @awake_since >= @options.settle)
+
+  // A sleep begins the settling time again, and no pass outlasts a sleep or a pause.
+  claim @awake_since
+    == if @last_reading.has_jumped_since(old @last_reading) {
+      @last_reading.steady
+    } else {
+      old @awake_since
+    }
+
+  claim if @last_reading.has_jumped_since(old @last_reading)
+      or @last_reading.steady - old @last_reading.steady > 1m {
+    @schedule.passed.is_empty() and @schedule.activity is not :checking(_, _)
+  } else {
+    @schedule.activity == old @schedule.activity
+  }
+
   reading = clocks.read()
   if reading.has_jumped_since(@last_reading) {
     Log.line("the machine has slept, or its clock was set")
@@ -148,7 +177,11 @@ fn Daemon.observe(edit self) -> Conditions {
 }
 
 fn read_load(limit: load.Average, has_settled: Bool) -> load.Load {
-  load.judge(io.read_text("/proc/loadavg") catch _ { return :unreadable }, limit, has_settled)
+  claim before io.read_text(path) { path == load_file }
+  claim (io.read_text failed _ and result is :unreadable)
+    or (last io.read_text returned text and result == load.judge(text, limit, has_settled))
+
+  load.judge(io.read_text(load_file) catch _ { return :unreadable }, limit, has_settled)
 }
 
 fn Daemon.answer(edit self, request: Request) -> Reply {

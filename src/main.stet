@@ -11,6 +11,7 @@ import ./load
 import ./protocol { Entry, Named, Request }
 import ./schedule { Name }
 import ./shell
+import ./clocks
 
 // No command is started but the one that the schedule has just chosen.
 claim before shell.Shell.start(_, launch) {
@@ -18,6 +19,22 @@ claim before shell.Shell.start(_, launch) {
 }
 
 claim never uses Exec.spawn except [shell.Shell.start]
+
+// Each choice is made on conditions that were read just for it.
+claim before schedule.Schedule.advance(_, conditions) inside daemon.Daemon.follow_schedule {
+  last daemon.Daemon.observe returned observed
+    and conditions == observed
+    and schedule.Schedule.advance never called
+}
+
+// The only dates that a chore is given come from the clock.
+claim before schedule.Schedule.rewind(_, now) inside daemon.Daemon.observe {
+  last clocks.read returned reading and now == reading.wall
+}
+
+claim before schedule.Schedule.add(now: now) inside daemon.Daemon.answer {
+  last daemon.Daemon.observe returned observed and now == observed.now
+}
 
 // Runs daily and weekly chores at quiet moments, on a machine that's often off.
 type Action =
