@@ -71,6 +71,10 @@ pub fn run(socket: Path, file: Path, options: Options) {
 }
 
 fn Daemon.work(edit self) {
+  // No outcome is dropped, and no round is overlooked.
+  claim after Shell.take_outcome returned some(outcome) { Schedule.finish(_, outcome) called }
+  claim Shell.take_outcome called and Daemon.begin_round_if_due called
+
   if @shell.take_outcome() is some(outcome) { @finish(outcome) }
   @begin_round_if_due(Clock.monotonic())
   @follow_schedule()
@@ -110,6 +114,8 @@ fn Daemon.follow_schedule(edit self) {
 }
 
 fn Daemon.finish(edit self, outcome: Outcome) {
+  claim if old @schedule.activity is :running(_, _) { store.save called }
+
   // Nothing but a failed check puts the next round off.
   claim (old @schedule.activity is :checking(_, _) and outcome.ending != :exited(0))
     or (@next_round == old @next_round and @is_round_due == old @is_round_due)

@@ -27,6 +27,13 @@ claim before schedule.Schedule.advance(_, conditions) inside daemon.Daemon.follo
     and schedule.Schedule.advance never called
 }
 
+// The schedule is told each outcome just as the shell reported it, and only once.
+claim before schedule.Schedule.finish(_, outcome) inside daemon.Daemon.work {
+  last shell.Shell.take_outcome returned some(reported)
+    and outcome == reported
+    and schedule.Schedule.finish never called
+}
+
 // The only dates that a chore is given come from the clock.
 claim before schedule.Schedule.rewind(_, now) inside daemon.Daemon.observe {
   last clocks.read returned reading and now == reading.wall

@@ -29,6 +29,14 @@ pub fn Shell.new(home: Path) -> Shell {
 
 // A failure to start is reported by `take_outcome`, like any other ending.
 pub fn Shell.start(edit self, launch: Launch) {
+  claim match launch {
+    :check(line) => Shell.spawn(line: line, timeout: 30s) called
+    :run(_, definition) =>
+      Shell.spawn(line: definition.command, timeout: definition.timeout else forever) called
+  }
+
+  claim exec.start.calls.size == 1
+
   match launch {
     // Checks are repeated all day, so whatever one leaves behind is killed.
     :check(line) => @spawn(line, :tree(0s), check_timeout)
@@ -39,6 +47,8 @@ pub fn Shell.start(edit self, launch: Launch) {
 }
 
 fn Shell.spawn(edit self, line: Str, group: exec.ProcessGroup, timeout: Duration) {
+  claim before exec.start(command, _) { command == exec.any_program("/bin/sh", ["-c", "--", line]) }
+
   options = exec.Start { output: :pipe, error: :same_as_output, folder: @home, group }
   started = exec.start(exec.any_program("/bin/sh", ["-c", "--", line]), options)
   stop = exec.StopOptions { grace: stop_grace, read_after: 200ms }
@@ -52,6 +62,16 @@ pub fn Shell.wait(edit self) { @children.wait() }
 
 // Returns how the command ended, once it has.
 pub fn Shell.take_outcome(edit self) -> Outcome? {
+  // It's a success just if the process exited with 0, and wasn't stopped or out of time.
+  claim if result is some(outcome) {
+    last Children<Int>.next returned some(:exited(_, run))
+      and (outcome.ending == :exited(0)) == (run.status is :exited(0))
+      and last Clock.now returned now
+      and outcome.at == now
+  } else {
+    Children<Int>.next never returned some(:exited(_, _)) and last Children<Int>.next returned none
+  }
+
   while @children.next() is some(event) {
     match event {
       :output(_, bytes) | :error(_, bytes) => @output.add(bytes)
