@@ -18,6 +18,11 @@ const patience = 30s
 
 // A chore runs with its owner's rights, so nobody else may be at the other end.
 fn is_own_user(connection: net.Conn) -> Bool {
+  claim result
+    == (last Sockets.peer_credentials(connection) returned :known(peer)
+      and last Process.user returned owner
+      and peer.user == owner)
+
   Sockets.peer_credentials(connection) is :known(peer) and peer.user == Process.user()
 }
 
@@ -74,12 +79,17 @@ pub fn Server.next(edit self) -> Call? {
 }
 
 fn Server.admit(edit self, take connection: net.Conn) {
+  // The owner is never turned away.
+  claim after is_own_user(_) returned true { Conns<Int>.add called }
+
   if not is_own_user(connection) { return Log.line("turned away another user's connection") }
   @next_client += 1
   if @clients.add(@next_client, connection) { @received[@next_client] = [] }
 }
 
 fn Server.receive(edit self, client: Int, bytes: [u8]) -> Call? {
+  claim if result is some(call) { call.client == client and (old @received).has(client) }
+
   edit received = @received.get(client) else return none
   (piece, after_newline) = bytes.cut('\n')
   received.extend(piece)

@@ -1,6 +1,10 @@
 // The command line. `chores daemon` runs the chores, and the other commands talk to it.
+import children
 import cli
+import conns
+import exec
 import io
+import net
 import settings
 import sockets
 import system
@@ -42,6 +46,49 @@ claim before schedule.Schedule.rewind(_, now) inside daemon.Daemon.observe {
 claim before schedule.Schedule.add(now: now) inside daemon.Daemon.answer {
   last daemon.Daemon.observe returned observed and now == observed.now
 }
+
+// Neither end reads from or writes to a connection until it knows that its owner is at the other.
+claim before conns.Conns<Int>.add(_, _, connection) {
+  last control.is_own_user(connection) returned true
+}
+
+claim before net.Conn.add(connection, _) { last control.is_own_user(connection) returned true }
+
+claim before net.Conn.next_line(connection, _, _) {
+  last control.is_own_user(connection) returned true
+}
+
+// There's no other way to a connection. std/children only uses its commands' pipes.
+claim never uses network except [
+  net.listen_at,
+  net.connect_at,
+  Sockets.peer_credentials,
+  conns.Conns.add,
+  conns.Conns.wait_and_accept,
+  net.Conn.add,
+  net.Conn.next_line,
+  children.Children.add,
+  children.Children.wait,
+  children.Children.stop_all,
+]
+
+// Chores are only changed or shown in answer to a request from such a connection.
+claim before daemon.Daemon.answer(_, request) {
+  last control.Server.receive returned some(call) and request == call.request
+}
+
+claim never uses schedule.Schedule.add except [daemon.Daemon.answer]
+claim never uses schedule.Schedule.replace except [daemon.Daemon.answer]
+claim never uses schedule.Schedule.remove except [daemon.Daemon.answer]
+
+// The daemon writes no file that others can read.
+claim never uses files except [
+  files.read,
+  io.make_private_folders,
+  io.lock,
+  io.save_private,
+  exec.start,
+]
 
 // Runs daily and weekly chores at quiet moments, on a machine that's often off.
 type Action =

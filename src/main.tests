@@ -473,10 +473,18 @@ fn next_peer_is(user: Int) {
   }))
 }
 
+fn next_peer_is_a_stranger() {
+  if each(true, false) {
+    next_peer_is(1001)
+  } else {
+    Sockets.peer_credentials.answer_next(:unknown)
+  }
+}
+
 test "a client doesn't talk to another user's daemon" {
   on_laptop(() => {
     _ = start_daemon()
-    next_peer_is(1001)
+    next_peer_is_a_stranger()
     expect run_command("add a a --every 1d --grace 0s").stderr.contains("belongs to another user")
     expect chores("status") == "no chores\n"
   })
@@ -486,8 +494,25 @@ test "the daemon doesn't talk to another user's client" {
   on_laptop(() => {
     daemon = start_daemon()
     next_peer_is(Process.user())  // The client asks first.
-    next_peer_is(1001)
+    next_peer_is_a_stranger()
     expect run_command("add a a --every 1d --grace 0s").exit_code == 1
     expect daemon.stderr().contains("turned away") and chores("status") == "no chores\n"
+  })
+}
+
+fn run_as_stranger(arguments: Str) -> CommandResult {
+  next_peer_is(Process.user())
+  next_peer_is(1001)
+  run_command(arguments)
+}
+
+test "another user can't change a chore, or tell whether it exists" {
+  request = each("status", "show a", "remove a", "replace a evil --every 1d --grace 6h")
+  on_laptop(() => {
+    _ = start_daemon()
+    without_chore = run_as_stranger(request)
+    add("a")
+    expect run_as_stranger(request) == without_chore
+    expect chores("show a").starts_with("command    a\n")
   })
 }
