@@ -3,11 +3,13 @@ import children
 import cli
 import conns
 import exec
+import file_details
 import io
 import net
 import settings
 import sockets
 import system
+import unix { Process }
 import ./chore { Definition, ShellLine }
 import ./control
 import ./daemon
@@ -137,6 +139,8 @@ fn entry(name: Name, command: ShellLine, options: ChoreOptions) -> Entry {
   Entry { name, chore: Definition { command, period, grace, checks, timeout } }
 }
 
+const writable_by_others = 0o022
+
 fn state_folder() -> Path {
   settings.path("XDG_STATE_HOME/chores")
     else settings.path("HOME/.local/state/chores")
@@ -145,8 +149,29 @@ fn state_folder() -> Path {
 
 fn report_error(message: Str) -> u8 { io.report(1, "chores: {system.unquoted_line(message)}") }
 
+// Whoever can write in the state folder can swap the saved chores for commands of their own.
+fn is_own_folder(folder: Path) -> Bool {
+  claim if succeeds {
+    result
+      == (last file_details.metadata(folder, true) returned some(found)
+        and last Process.user returned owner
+        and found.user == owner
+        and (found.mode & 0o022) == 0)
+  }
+
+  details = file_details.metadata(folder, follow: true) else return false
+  details.user == Process.user() and (details.mode & writable_by_others) == 0
+}
+
 fn serve(folder: Path, options: DaemonOptions) -> u8 {
+  claim before daemon.run(_, _, _) { is_own_folder(folder) returned true }
+
   io.make_private_folders(folder)
+  if not is_own_folder(folder) {
+    return report_error(
+      "other users can write in {folder.display()}; check its chores.json, and then chmod it to 700"
+    )
+  }
 
   // The system releases the lock however this process ends, so it's never left stale.
   _lock = io.lock("{folder}/lock", 0s) catch io.Error { reason: :busy, .. } {

@@ -1,5 +1,6 @@
 // These tests run the real daemon and its clients on a simulated machine.
 import exec { Script }
+import file_details
 import sockets { Sockets }
 import tasks
 import unix { Process }
@@ -10,6 +11,7 @@ import server/scenarios {
 
 with scenarios
 
+const ann_folder: Path = "/home/ann/.local/state/chores"
 const state_file = "/home/ann/.local/state/chores/chores.json"
 const quiet = "0.10 0.00 0.00 1/152 2402\n"
 const busy = "2.50 0.00 0.00 1/152 2402\n"
@@ -514,5 +516,17 @@ test "another user can't change a chore, or tell whether it exists" {
     add("a")
     expect run_as_stranger(request) == without_chore
     expect chores("show a").starts_with("command    a\n")
+  })
+}
+
+test "the daemon won't start in a folder where others could have planted a chore" {
+  on_laptop(() => {
+    start_daemon().signal(:kill)
+    file_details.chmod(ann_folder, each(0o770, 0o707, 0o1777))
+    daemon = start_command("daemon")
+    expect daemon.wait_for_exit(1s) == 1 and daemon.stderr().contains("other users can write in")
+
+    file_details.chmod(ann_folder, 0o755)
+    _ = start_daemon()
   })
 }

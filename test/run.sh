@@ -36,6 +36,7 @@ wait_for shows backup 'No such file'
 test ! -e home/runs
 touch home/plugged-in
 wait_for shows backup 'not due yet'
+test "$(stat -c %a home/.local/state/chores/chores.json)" = 600
 
 # Failures are told apart, and only the end of a flood of output is kept.
 "$PROGRAM" add missing no-such-program --every 1d --grace 0s
