@@ -136,6 +136,12 @@ fn Daemon.finish(edit self, outcome: Outcome) {
 
 // If this fails, the daemon carries on from memory and tries again in each round.
 fn Daemon.save(edit self) {
+  claim before store.save(file, chores) {
+    file == old @file and identical(chores, old @schedule.chores)
+  }
+
+  claim @needs_save == not store.save returned _
+
   @needs_save = true
   store.save(@file, @schedule.chores) catch e { return Log.line("couldn't save the chores: {e}") }
   @needs_save = false
@@ -191,6 +197,15 @@ fn read_load(limit: load.Average, has_settled: Bool) -> load.Load {
 }
 
 fn Daemon.answer(edit self, request: Request) -> Reply {
+  // A change is only acknowledged once chores that include it have been saved.
+  claim if result.ok and request is :add(entry) | :replace(entry) {
+    last store.save(@file, saved) returned _ and saved.get(entry.name)?.definition == entry.chore
+  }
+
+  claim if result.ok and request is :remove(named) {
+    last store.save(@file, saved) returned _ and not saved.has(named.name)
+  }
+
   conditions = @observe()
   match request {
     :status => protocol.done(explain.status(@schedule, conditions))

@@ -18,6 +18,7 @@ import ./protocol { Entry, Named, Request }
 import ./schedule { Name }
 import ./shell
 import ./clocks
+import ./store
 
 // No command is started but the one that the schedule has just chosen.
 claim before shell.Shell.start(_, launch) {
@@ -38,6 +39,21 @@ claim before schedule.Schedule.finish(_, outcome) inside daemon.Daemon.work {
   last shell.Shell.take_outcome returned some(reported)
     and outcome == reported
     and schedule.Schedule.finish never called
+}
+
+// There's one schedule, which begins with the chores that were saved.
+claim before schedule.Schedule.new(chores) {
+  last store.read returned saved and identical(chores, saved) and schedule.Schedule.new never called
+}
+
+// A client is only told of success by the answer to its own request.
+claim before control.Server.reply(_, client, reply) {
+  not reply.ok
+    or (last control.Server.next returned some(call)
+      and client == call.client
+      and last daemon.Daemon.answer(_, request) returned answer
+      and request == call.request
+      and reply == answer)
 }
 
 // The only dates that a chore is given come from the clock.
