@@ -89,6 +89,8 @@ fn Daemon.begin_round_if_due(edit self, now: MonotonicTime) {
     identical(@schedule, old @schedule) and @is_round_due == is_due
   }
 
+  claim if now >= old @next_round and old @needs_save { store.save called }
+
   if now >= @next_round {
     if @needs_save { @save() }
     @is_round_due = true
@@ -237,6 +239,7 @@ fn Daemon.change(
   }
 
   claim if not result.ok { identical(@schedule, old @schedule) }
+  claim if store.save failed _ { @needs_save }
 
   var changed = @schedule
   apply(edit changed) catch refusal { return protocol.refused(explain.refusal(refusal, name)) }

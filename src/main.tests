@@ -1,12 +1,13 @@
 // These tests run the real daemon and its clients on a simulated machine.
 import exec { Script }
 import file_details
+import net
 import sockets { Sockets }
 import tasks
 import unix { Process }
 import server/scenarios {
-  CommandResult, HostProcess, becomes_true, move_clock, power_loss, read_file, run_command,
-  set_disk_fault, start_command, wait, write_file,
+  CommandResult, HostProcess, becomes_true, move_clock, power_loss, read_file, remove_file,
+  run_command, set_disk_fault, start_command, wait, write_file,
 }
 
 with scenarios
@@ -334,6 +335,62 @@ test "a chore runs once on a full disk, and its success is saved when there's ro
     _ = start_daemon()
     wait(5m)
     expect started() == "cleanup"
+  })
+}
+
+test "a success that couldn't be saved is saved when the daemon is told to stop" {
+  signal = each(unix.SignalKind.term, unix.SignalKind.int, unix.SignalKind.hup)
+  on_laptop(() => {
+    script("cleanup", takes: 10s)
+    daemon = start_daemon("--poll 1h")
+    _ = chores("add cleanup cleanup --every 1d --grace 0s")
+    set_disk_fault(:full)
+    wait(1m)
+    set_disk_fault(:ok)
+    daemon.signal(signal)
+    expect daemon.wait_for_exit(1s) == 0
+    _ = start_daemon()
+    expect started() == "cleanup" and chores("status").contains("not due yet")
+  })
+}
+
+test "each running chore that's removed is stopped, and not only the first" {
+  on_laptop(() => {
+    _ = start_daemon("--max-load 3 --settle 0s")
+    for name in ["a", "b", "c"] {
+      script(name, takes: 24h)
+      add(name)
+    }
+
+    for name in ["a", "b"] {
+      _ = chores("remove {name}")
+      wait(1s)
+    }
+
+    expect started() == "a b c"
+  })
+}
+
+test "a load that can't be read holds a chore up for its grace time, and no longer" {
+  on_laptop(() => {
+    script("backup")
+    if each(true, false) { remove_file("/proc/loadavg") } else { set_load("") }
+    _ = start_daemon("--settle 0s")
+    _ = chores("add backup backup --every 1d --grace 5m")
+    wait(4m + 59s)
+    expect started() == "" and chores("status").contains("/proc/loadavg can't be read")
+    wait(31s)
+    expect started() == "backup"
+  })
+}
+
+test "clients that stay silent can't keep the owner out for good" {
+  on_laptop(() => {
+    _ = start_daemon()
+    var silent = List<net.Conn>()
+    for _ in 0..64 { silent.push(net.connect_at("{ann_folder}/socket")) }
+    wait(31s)
+    expect chores("status") == "no chores\n"
   })
 }
 

@@ -52,6 +52,11 @@ test "$(wc -c < home/.local/state/chores/chores.json)" -lt 10000
 wait_for shows agent 'not due yet'
 kill "$(cat home/agent.pid)"
 
+# One that a check leaves running is killed.
+"$PROGRAM" add probe true --every 1d --grace 0s --check 'sleep 60 & echo $! > probe.pid'
+wait_for shows probe 'not due yet'
+wait_for is_gone probe.pid
+
 # A timeout stops all that the chore started, and is a failure even if the chore then exits with 0.
 "$PROGRAM" add slow 'trap "exit 0" TERM; setsid sleep 60 & echo $! > slow.pid; wait' \
   --every 1d --grace 0s --timeout 1s
