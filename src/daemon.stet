@@ -74,6 +74,9 @@ fn Daemon.work(edit self) {
   // No outcome is dropped, and no round is overlooked.
   claim after Shell.take_outcome returned some(outcome) { Schedule.finish(_, outcome) called }
   claim Shell.take_outcome called and Daemon.begin_round_if_due called
+  claim before Daemon.begin_round_if_due(_, now) {
+    last Clock.monotonic returned time and now == time
+  }
 
   if @shell.take_outcome() is some(outcome) { @finish(outcome) }
   @begin_round_if_due(Clock.monotonic())
@@ -116,7 +119,9 @@ fn Daemon.follow_schedule(edit self) {
 }
 
 fn Daemon.finish(edit self, outcome: Outcome) {
-  claim if old @schedule.activity is :running(_, _) { store.save called }
+  claim if old @schedule.activity is :running(_, _) {
+    after Schedule.finish returned _ { store.save called }
+  }
 
   // Nothing but a failed check puts the next round off.
   claim (old @schedule.activity is :checking(_, _) and outcome.ending != :exited(0))
@@ -199,6 +204,11 @@ fn read_load(limit: load.Average, has_settled: Bool) -> load.Load {
 }
 
 fn Daemon.answer(edit self, request: Request) -> Reply {
+  // No chore is touched but the one that the request names.
+  claim before Schedule.add(name: name) { request is :add(entry) and name == entry.name }
+  claim before Schedule.replace(name: name) { request is :replace(entry) and name == entry.name }
+  claim before Schedule.remove(name: name) { request is :remove(named) and name == named.name }
+
   // A change is only acknowledged once chores that include it have been saved.
   claim if result.ok and request is :add(entry) | :replace(entry) {
     last store.save(@file, saved) returned _ and saved.get(entry.name)?.definition == entry.chore

@@ -11,18 +11,20 @@ import sockets
 import system
 import unix { Process }
 import ./chore { Definition, ShellLine }
+import ./clocks
 import ./control
 import ./daemon
 import ./load
 import ./protocol { Entry, Named, Request }
 import ./schedule { Name }
 import ./shell
-import ./clocks
 import ./store
 
-// No command is started but the one that the schedule has just chosen.
-claim before shell.Shell.start(_, launch) {
-  last schedule.Schedule.advance returned some(chosen) and chosen == launch
+// No command is started but the one that the schedule has just chosen, and that only once.
+claim before shell.Shell.start(_, launch) inside daemon.Daemon.follow_schedule {
+  last schedule.Schedule.advance returned some(chosen)
+    and chosen == launch
+    and shell.Shell.start never called
 }
 
 claim never uses Exec.spawn except [shell.Shell.start]
@@ -90,7 +92,7 @@ claim never uses network except [
   children.Children.stop_all,
 ]
 
-// Chores are only changed or shown in answer to a request from such a connection.
+// Chores are only added, replaced or removed in answer to a request from such a connection.
 claim before daemon.Daemon.answer(_, request) {
   last control.Server.receive returned some(call) and request == call.request
 }
