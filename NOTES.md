@@ -4,6 +4,8 @@
 - **Are there checks that aren't required?** The spec has "optional check commands" and "a required check". We read that as: a chore needn't have checks, but each one that it has is required.
 - **Is "most overdue" measured in time, or in periods?** We use time, so a weekly chore that's two days late goes before a daily one that's one day late.
 - **Does "growing less picky" mean a gradual change?** We take the one step that the spec names: the load limit holds in full until the grace time has passed, and then not at all.
+- **Should chores that keep failing lose their place?** The spec puts the most overdue first, and a failure doesn't reset an age. A rest keeps one broken chore from holding up the others. But two can take turns for good, if each runs for longer than the other's longest rest (its period, or a day). We keep the spec's order. `status` shows it, and short enough `--timeout`s prevent it.
+- **Does a running command have to be hidden too?** Rule 7 covers the socket and the saved file. Linux shows every process's arguments to other users, unless /proc is mounted with hidepid, and that includes a running chore, a check and `chores add`. We don't hide those, so keep secrets out of commands.
 
 ## Rules that must always hold
 1. A chore never starts unless all of its checks have just passed, however late it is.
@@ -18,6 +20,8 @@
 - Of two chores that are equally overdue, the one that was added first goes first.
 - A chore's checks run in order, and stop at the first that fails. They don't run while it's waiting for anything else.
 - A check that takes over 30 seconds has failed. Whatever a check leaves running is killed.
+- If the daemon is paused for over a minute during a chore's checks, as by Ctrl-Z, they start over.
+- A failed check is repeated one `--poll` interval after the last check of any chore failed, or when a run ends. If another chore's checks are under way by then, they go first.
 - Checks and load only decide whether a chore starts. A run carries on if the machine is then unplugged, gets busy or sleeps.
 - A run ends when its shell exits. Processes that it leaves behind are left alone, unless the run was stopped.
 - A timeout doesn't count time spent asleep. A run that's stopped gets SIGTERM, and SIGKILL 10 seconds later, and isn't a success even if it then exits with 0.
