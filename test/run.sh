@@ -52,6 +52,13 @@ test "$(wc -c < home/.local/state/chores/chores.json)" -lt 10000
 wait_for shows agent 'not due yet'
 kill "$(cat home/agent.pid)"
 
+# It's left alone, even if it prints something later.
+"$PROGRAM" add service '(until [ -e go ]; do sleep 0.1; done; echo hello; touch survived) &' \
+  --every 1d --grace 0s
+wait_for shows service 'not due yet'
+touch home/go
+wait_for test -e home/survived
+
 # One that a check leaves running is killed.
 "$PROGRAM" add probe true --every 1d --grace 0s --check 'sleep 60 & echo $! > probe.pid'
 wait_for shows probe 'not due yet'
