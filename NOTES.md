@@ -23,7 +23,7 @@
 - If the daemon is paused for over a minute during a chore's checks, as by Ctrl-Z, they start over.
 - A failed check is repeated one `--poll` interval after the last check of any chore failed, or when a run ends. If another chore's checks are under way by then, they go first.
 - Checks and load only decide whether a chore starts. A run carries on if the machine is then unplugged, gets busy or sleeps.
-- A run ends when its shell exits. Processes that it leaves behind are left alone, unless the run was stopped.
+- A run ends when its shell exits. Processes that it leaves behind are left alone, unless the run was stopped, and what they print from then on is discarded.
 - A timeout doesn't count time spent asleep. A run that's stopped gets SIGTERM, and SIGKILL 10 seconds later, and isn't a success even if it then exits with 0.
 - Removing a running chore stops it. Replacing one is refused.
 - Replacing a chore keeps its age, and ends any rest after a failure.

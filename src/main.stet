@@ -27,7 +27,8 @@ claim before shell.Shell.start(_, launch) inside daemon.Daemon.follow_schedule {
     and shell.Shell.start never called
 }
 
-claim never uses Exec.spawn except [shell.Shell.start]
+// The one other process is the `cat` that `discard_rest` starts, whose own claim pins it.
+claim never uses Exec.spawn except [shell.Shell.start, shell.discard_rest]
 
 // Each choice is made on conditions that were read just for it.
 claim before schedule.Schedule.advance(_, conditions) inside daemon.Daemon.follow_schedule {
@@ -78,7 +79,7 @@ claim before net.Conn.next_line(connection, _, _) {
   last control.is_own_user(connection) returned true
 }
 
-// There's no other way to a connection. std/children only uses its commands' pipes.
+// There's no other way to a connection. std/children and src/shell only use the commands' pipes.
 claim never uses network except [
   net.listen_at,
   net.connect_at,
@@ -90,6 +91,7 @@ claim never uses network except [
   children.Children.add,
   children.Children.wait,
   children.Children.stop_all,
+  shell.Output.read,
 ]
 
 // Chores are only added, replaced or removed in answer to a request from such a connection.

@@ -485,6 +485,19 @@ test "a run under a clock that was years ahead puts the chore off by only one pe
   })
 }
 
+test "a run that can't be given a pipe has failed, and is tried again" {
+  on_laptop(() => {
+    script("backup")
+    _ = start_daemon()
+    Exec.pipe.answer_next(:failed(:denied))
+    _ = chores("add backup backup --every 1d --grace 0s")
+    wait(1m)
+    expect started() == "" and chores("status").contains("its last run couldn't start")
+    wait(5m)
+    expect started() == "backup"
+  })
+}
+
 test "a run that hangs is stopped at its timeout, and counts as failed" {
   on_laptop(() => {
     script("hang", takes: 24h)

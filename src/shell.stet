@@ -1,7 +1,9 @@
 // Runs the owner's shell commands, one at a time, and keeps the end of what they print.
 import children { Children }
 import exec
+import net
 import streams
+import tasks
 import ./chore { Ending, Outcome }
 import ./schedule { Launch }
 
@@ -14,18 +16,22 @@ pub const stop_grace = 10s
 // Output goes through a pipe and not to a file, so that a cleanup can run when the disk is full.
 const kept_output_bytes = 2048
 
+// How long a command's last words have to arrive, if a process that it left behind holds its pipe.
+const linger = 200ms
+
 const only_child = 0
+
+// What a command has printed. The pipe is none once nothing can write to it.
+type Output { pipe: net.Conn? = none, tail: streams.Tail = streams.Tail.new(kept_output_bytes) }
 
 pub type Shell {
   home: Path,
   children: Children<Int>,
-  output: streams.Tail,
+  output: Output = Output {},
   is_stopping: Bool = false,
 }
 
-pub fn Shell.new(home: Path) -> Shell {
-  Shell { home, children: Children<Int>.new(0), output: streams.Tail.new(kept_output_bytes) }
-}
+pub fn Shell.new(home: Path) -> Shell { Shell { home, children: Children<Int>.new(0) } }
 
 // A failure to start is reported by `take_outcome`, like any other ending.
 pub fn Shell.start(edit self, launch: Launch) {
@@ -35,7 +41,7 @@ pub fn Shell.start(edit self, launch: Launch) {
       Shell.spawn(line: definition.command, timeout: definition.timeout else forever) called
   }
 
-  claim exec.start.calls.size == 1
+  claim exec.start.calls.size == if Exec.pipe returned :ok(_, _) { 1 } else { 0 }
 
   match launch {
     // Checks are repeated all day, so whatever one leaves behind is killed.
@@ -49,16 +55,29 @@ pub fn Shell.start(edit self, launch: Launch) {
 fn Shell.spawn(edit self, line: Str, group: exec.ProcessGroup, timeout: Duration) {
   claim before exec.start(command, _) { command == exec.any_program("/bin/sh", ["-c", "--", line]) }
 
-  options = exec.Start { output: :pipe, error: :same_as_output, folder: @home, group }
-  started = exec.start(exec.any_program("/bin/sh", ["-c", "--", line]), options)
-  stop = exec.StopOptions { grace: stop_grace, read_after: 200ms }
+  @output = Output {}
+  started: exec.StartResult = match Exec.pipe() {
+    :ok(reader, writer) => {
+      @output.pipe = reader
+      options = exec.Start {
+        output: :conn(writer.id()),
+        error: :same_as_output,
+        folder: @home,
+        group,
+      }
+
+      exec.start(exec.any_program("/bin/sh", ["-c", "--", line]), options)
+    }
+    :failed(reason) => :failed(reason)
+  }
+
+  stop = exec.StopOptions { grace: stop_grace }
   if not @children.add(only_child, started, timeout, stop) { panic("a command is already running") }
-  @output = streams.Tail.new(kept_output_bytes)
   @is_stopping = false
 }
 
-// Waits until there's output or an ending for `take_outcome`. Canceling it loses nothing.
-pub fn Shell.wait(edit self) { @children.wait() }
+// Reads the output until there's an ending for `take_outcome`. Canceling it loses nothing.
+pub fn Shell.wait(edit self) { @output.read_during(() => @children.wait()) }
 
 // Returns how the command ended, once it has.
 pub fn Shell.take_outcome(edit self) -> Outcome? {
@@ -72,19 +91,10 @@ pub fn Shell.take_outcome(edit self) -> Outcome? {
     Children<Int>.next never returned some(:exited(_, _)) and last Children<Int>.next returned none
   }
 
-  while @children.next() is some(event) {
-    match event {
-      :output(_, bytes) | :error(_, bytes) => @output.add(bytes)
-      :writable(_) => {}
-      :exited(_, run) => return Outcome {
-        at: Clock.now(),
-        ending: ending(run.status),
-        output: @output.bytes().utf8_lossy(),
-      }
-    }
-  }
-
-  none
+  event = try @children.next()
+  :exited(_, run) = event else panic("the children have no streams of their own")
+  output = @output.finish()
+  Outcome { at: Clock.now(), ending: ending(run.status), output }
 }
 
 fn ending(status: exec.ExitStatus) -> Ending {
@@ -109,4 +119,59 @@ pub fn Shell.stop(edit self) {
 }
 
 // Stops any command, and waits until it's gone.
-pub fn Shell.shut_down(edit self) { @children.stop_all() }
+pub fn Shell.shut_down(edit self) {
+  tasks.uncanceled(forever, () => {
+    @output.read_during(() => @children.stop_all())
+    _ = @output.finish()
+  })
+}
+
+// Reads until nothing can write any more, or the task is canceled.
+fn Output.read(edit self) {
+  while @pipe is some(pipe) {
+    var bytes = List<u8>()
+    match Net.read(pipe, edit bytes, 1 << 16) {
+      :ok(_) => @tail.add(bytes)
+      :closed | :malformed => @pipe = none
+      :timed_out | :canceled => return
+    }
+  }
+}
+
+// A command would block on a full pipe, so every wait for it goes through here.
+fn Output.read_during(edit self, wait: fn()) {
+  tasks.cancel_when_with(edit self, wait, (edit output) => {
+    output.read()
+    _ = tasks.sleep(forever)
+  })
+}
+
+// Returns the end of what was printed, once the command has ended.
+fn Output.finish(edit self) -> Text {
+  tasks.uncanceled(linger, () => @read())
+  if @pipe.take() is some(pipe) { discard_rest(pipe) }
+  @tail.bytes().utf8_lossy()
+}
+
+// A process that was left behind would die of SIGPIPE if its pipe had no reader. It may outlive the
+// daemon, so the pipe goes to a `cat` that lasts as long as it does.
+fn discard_rest(pipe: net.Conn) {
+  claim before exec.start(command, _) {
+    command == exec.any_program("/bin/sh", ["-c", "--", "cat <&3 &"])
+  }
+
+  claim never uses Exec.spawn except [exec.start]
+
+  options = exec.Start {
+    extra_fds: [pipe.id()],
+    input_permit: exec.any_input(),
+    group: :tree_until_exit,
+  }
+
+  tasks.uncanceled(stop_grace, () => {
+    started = exec.start(exec.any_program("/bin/sh", ["-c", "--", "cat <&3 &"]), options)
+    if not (started is :started(shell) and exec.wait_for_end(shell) is :exited(0)) {
+      Log.line("a process that was left running may be killed when it prints")
+    }
+  })
+}

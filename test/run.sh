@@ -70,8 +70,13 @@ wait_for is_gone probe.pid
 wait_for shows slow 'ran out of time'
 wait_for is_gone slow.pid
 
+# A run that never stops printing keeps out neither the clients nor its timeout.
+"$PROGRAM" add endless yes --every 1d --grace 0s --timeout 1s
+wait_for shows endless 'ran out of time'
+
 # However the daemon ends, the run ends with it, and is done again at the next start.
-"$PROGRAM" add long 'trap "touch cleaned; exit 0" TERM; sleep 60 & echo $! > long.pid; wait' \
+cleanup='head -c 1000000 /dev/zero && touch cleaned; exit 0'
+"$PROGRAM" add long "trap '$cleanup' TERM; "'sleep 60 & echo $! > long.pid; wait' \
   --every 1d --grace 0s
 for signal in TERM KILL; do
   wait_for test -s home/long.pid
