@@ -600,3 +600,17 @@ test "the daemon won't start in a folder where others could have planted a chore
     _ = start_daemon()
   })
 }
+
+test "the daemon won't run a saved file that others could have planted a chore in" {
+  on_laptop(() => {
+    script("planted")
+    first = start_daemon()
+    add("planted")
+    first.signal(:kill)
+    file_details.chmod(ann_folder, 0o755)
+    file_details.chmod("{ann_folder}/chores.json", 0o664)
+    daemon = start_command("daemon --max-load 3 --settle 0s")
+    wait(1m)
+    expect started() == "" and daemon.exit_code() == 1
+  })
+}
