@@ -614,3 +614,25 @@ test "the daemon won't run a saved file that others could have planted a chore i
     expect started() == "" and daemon.exit_code() == 1
   })
 }
+
+test "the daemon starts just if no other user can get at the saved chores" {
+  folder_mode = each(0o700, 0o744, 0o710, 0o701, 0o755, 0o730, 0o703)
+  file_mode = each(0o600, 0o400, 0o640, 0o620, 0o604, 0o602)
+  is_strangers_file = each(false, true)
+  on_laptop(() => {
+    first = start_daemon()
+    add("secret")
+    first.signal(:kill)
+    file: Path = "{ann_folder}/chores.json"
+    file_details.chmod(ann_folder, folder_mode)
+    file_details.chmod(file, file_mode)
+    if is_strangers_file { file_details.chown(file, 1001, none) }
+
+    can_swap_file = folder_mode is 0o730 | 0o703
+    can_enter = folder_mode is not 0o700 | 0o744
+    can_open_file = is_strangers_file or file_mode is not 0o600 | 0o400
+    is_exposed = can_swap_file or (can_enter and can_open_file)
+    daemon = start_command("daemon")
+    expect daemon.wait_for_exit(1s) == if is_exposed { 1 } else { none }
+  })
+}
