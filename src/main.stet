@@ -160,6 +160,8 @@ fn entry(name: Name, command: ShellLine, options: ChoreOptions) -> Entry {
 }
 
 const writable_by_others = 0o022
+const searchable_by_others = 0o011
+const usable_by_others = 0o066
 
 fn state_folder() -> Path {
   settings.path("XDG_STATE_HOME/chores")
@@ -183,15 +185,39 @@ fn is_own_folder(folder: Path) -> Bool {
   details.user == Process.user() and (details.mode & writable_by_others) == 0
 }
 
+// The daemon saves a private file, but one that was copied in by hand may have any mode or owner.
+fn is_out_of_reach(folder: Path, file: Path) -> Bool {
+  claim if succeeds and result {
+    last file_details.metadata(file, true) returned none
+      or (last file_details.metadata(folder, true) returned some(outer)
+        and (outer.mode & 0o011) == 0)
+      or (last file_details.metadata(file, true) returned some(found)
+        and last Process.user returned owner
+        and found.user == owner
+        and (found.mode & 0o066) == 0)
+  }
+
+  around = file_details.metadata(folder, follow: true) else return false
+  if (around.mode & searchable_by_others) == 0 { return true }
+  details = file_details.metadata(file, follow: true) else return true
+  details.user == Process.user() and (details.mode & usable_by_others) == 0
+}
+
+fn report_exposed(folder: Path, how: Str) -> u8 {
+  report_error(
+    "other users can {how} {folder.display()}; check its chores.json, and then chmod the folder to 700"
+  )
+}
+
 fn serve(folder: Path, options: DaemonOptions) -> u8 {
-  claim before daemon.run(_, _, _) { is_own_folder(folder) returned true }
+  claim before daemon.run(_, saved, _) {
+    is_own_folder(folder) returned true and is_out_of_reach(folder, saved) returned true
+  }
 
   io.make_private_folders(folder)
-  if not is_own_folder(folder) {
-    return report_error(
-      "other users can write in {folder.display()}; check its chores.json, and then chmod it to 700"
-    )
-  }
+  file: Path = "{folder}/chores.json"
+  if not is_own_folder(folder) { return report_exposed(folder, "write in") }
+  if not is_out_of_reach(folder, file) { return report_exposed(folder, "open the chores in") }
 
   // The system releases the lock however this process ends, so it's never left stale.
   _lock = io.lock("{folder}/lock", 0s) catch io.Error { reason: :busy, .. } {
@@ -207,7 +233,7 @@ fn serve(folder: Path, options: DaemonOptions) -> u8 {
   }
 
   _ = sockets.until_signal([:term, :int, :hup], shell.stop_grace * 3, () => {
-    daemon.run("{folder}/socket", "{folder}/chores.json", daemon_options)
+    daemon.run("{folder}/socket", file, daemon_options)
   })
 
   0
