@@ -103,6 +103,9 @@ claim never uses schedule.Schedule.add except [daemon.Daemon.answer]
 claim never uses schedule.Schedule.replace except [daemon.Daemon.answer]
 claim never uses schedule.Schedule.remove except [daemon.Daemon.answer]
 
+// Nothing overwrites the saved chores but the two methods whose claims say what they save.
+claim never uses io.save_private except [daemon.Daemon.save, daemon.Daemon.change]
+
 // The daemon writes no file that others can read.
 claim never uses files except [
   files.read,

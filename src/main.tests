@@ -305,6 +305,19 @@ test "a run that's cut short is done again at the next start" {
   })
 }
 
+test "nothing starts once the daemon is told to stop, even in the middle of a save" {
+  delay = 2ms * each(0..20)
+  on_laptop(() => {
+    for line in ["first", "second"] { script(line, takes: 10s) }
+    daemon = start_daemon()
+    for name in ["first", "second"] { _ = chores("add {name} {name} --every 1d --grace 0s") }
+    wait(10s - 40ms + delay)
+    daemon.signal(:term)
+    before_signal = started()
+    expect daemon.wait_for_exit(1m) == 0 and started() == before_signal
+  })
+}
+
 test "removing a running chore stops it, and the next one starts once it has gone" {
   on_laptop(() => {
     Exec.register("/bin/sh", Script { steps: [:sleep(24h)], ignores_signals: true }, ["stuck"])
