@@ -5,14 +5,7 @@
   - A chore takes longer than the machine stays on, such as a 3-hour backup on a laptop that's shut down after 2 hours. It's first again at every start. A `--timeout` that's shorter than a session lets the others go.
   - Two failing chores each run for longer than the other's longest rest (its period, or a day), such as two hourly ones that hang until a `--timeout` of an hour.
   - One failing chore's rest is used up by other chores' slow checks, such as an `--every 1m` chore behind two checks that hang for their 30 seconds.
-- **Should a clock that's set back be believed?** Dates in the future are pulled back and saved. So if the clock is a year behind for a minute, as at a boot with a flat clock battery, every chore is then a year overdue and runs whatever the load. The alternative is to keep the dates until the clock has stayed back for a while.
-- **How fresh does a pass have to be?** Checks run once each, in order. If later ones are slow, the first one's pass is up to 30 seconds older for each of them. So put the check for wall power last. The alternative is one time limit for all of a chore's checks.
 - **Should `remove` stop a run when the disk is full?** A change that can't be saved is refused, so `remove` can't stop the very chore that's filling the disk. The alternative is to stop the run, and keep the chore.
-- **Are there checks that aren't required?** The spec has "optional check commands" and "a required check". We read that as: a chore needn't have checks, but each one that it has is required.
-- **Is "most overdue" measured in time, or in periods?** We use time, so a weekly chore that's two days late goes before a daily one that's one day late.
-- **Does "growing less picky" mean a gradual change?** We take the one step that the spec names: the load limit holds in full until the grace time has passed, and then not at all.
-- **Does a running command have to be hidden too?** Rule 7 covers the socket and the saved file. Linux shows every process's arguments to other users, unless /proc is mounted with hidepid, and that includes a running chore, a check and `chores add`. We don't hide those, so keep secrets out of commands.
-- **Should the folders above the state folder be checked?** They aren't, and nor is the place that a linked chores.json leads to. Whoever can write there can take the chores away, or swap them. Checking would refuse a 775 ~/.local, which is common and usually harmless.
 
 ## Rules that must always hold
 1. A chore never starts unless all of its checks have just passed, however late it is.
@@ -24,6 +17,7 @@
 7. No other user can add, remove or see my chores.
 
 ## Other rules that a user would notice
+- "Most overdue" is measured in time and not in periods, so a weekly chore that's two days late is more overdue than a daily one that's one day late.
 - Of two chores that are equally overdue, the one that was added first goes first.
 - A chore's checks run in order, and stop at the first that fails. They don't run while it's waiting for anything else.
 - A check that takes over 30 seconds has failed. Whatever a check leaves running is killed.
