@@ -4,6 +4,7 @@ import file_details
 import net
 import sockets { Sockets }
 import tasks
+import time
 import unix { Process }
 import server/scenarios {
   CommandResult, HostProcess, becomes_true, move_clock, power_loss, read_file, remove_file,
@@ -302,6 +303,82 @@ test "a run that's cut short is done again at the next start" {
     _ = start_daemon("--max-load 3")
     wait(5m)
     expect started() == "backup backup"
+  })
+}
+
+// Returns a chore with no grace that has never succeeded, as chores.json holds it. Its command is
+// its name, and `more` has any other fields.
+fn saved_chore(
+  name: Str,
+  overdue: Duration,
+  period: Duration = 24h,
+  checks: Str = "",
+  more: Str = "",
+) -> Text {
+  """
+    "{name}": \{
+      "definition": \{
+        "command": "{name}", "period": {period.seconds()}, "grace": 0, "checks": [{checks}]
+      },
+      {more}
+      "added": "{ago(overdue)}"
+    }
+    """
+}
+
+fn ago(length: Duration) -> Text { time.format(Clock.now() - length) }
+
+// Starts the daemon on a quiet machine, with these chores already saved.
+fn start_with(entries: [Text]) -> HostProcess {
+  start_daemon().signal(:kill)  // This makes the private folder.
+  write_file(state_file, "\{ \"chores\": \{ {entries.join(", ")} } }")
+  set_load(quiet)
+  start_daemon("--poll 100ms")
+}
+
+test "a chore that takes longer than the machine stays on doesn't shut the others out" {
+  signal = each(unix.SignalKind.term, unix.SignalKind.kill)
+  on_laptop(() => {
+    script("backup", takes: 3s)
+    script("tidy", takes: 0s)
+    daemon = start_with([saved_chore("backup", 48h), saved_chore("tidy", 24h)])
+    expect started() == "backup"
+    daemon.signal(signal)
+    expect daemon.wait_for_exit(1s) is not none
+
+    _ = start_daemon("--poll 100ms")
+    expect started() == "backup tidy backup"
+    expect chores("status").contains("STATE\nbackup  2d ago      running")
+  })
+}
+
+test "two chores that keep failing don't shut a third out" {
+  on_laptop(() => {
+    for name in ["a", "b"] { script(name, exit_code: 1, takes: 1500ms) }
+    script("good", takes: 0s)
+    _ = start_with([
+      saved_chore("a", 3h, period: 1s),
+      saved_chore("b", 2h, period: 1s),
+      saved_chore("good", 1h),
+    ])
+    wait(5s)
+    expect started().starts_with("a b good")
+  })
+}
+
+test "a failing chore whose rest is used up by slow checks doesn't shut another out" {
+  on_laptop(() => {
+    script("slow", exit_code: 1)
+    script("a", exit_code: 1, takes: 0s)
+    script("good", takes: 0s)
+    _ = start_with([
+      saved_chore("c1", 4h, checks: `"slow"`),
+      saved_chore("c2", 3h, checks: `"slow"`),
+      saved_chore("a", 2h, period: 1s),
+      saved_chore("good", 1h),
+    ])
+    wait(5s)
+    expect started().starts_with("slow slow a slow slow good")
   })
 }
 
