@@ -328,11 +328,15 @@ fn saved_chore(
 
 fn ago(length: Duration) -> Text { time.format(Clock.now() - length) }
 
-// Starts the daemon on a quiet machine, with these chores already saved.
-fn start_with(entries: [Text]) -> HostProcess {
+// Leaves these chores for the next daemon to find, on a quiet machine.
+fn save_chores(entries: [Text]) {
   start_daemon().signal(:kill)  // This makes the private folder.
   write_file(state_file, "\{ \"chores\": \{ {entries.join(", ")} } }")
   set_load(quiet)
+}
+
+fn start_with(entries: [Text]) -> HostProcess {
+  save_chores(entries)
   start_daemon("--poll 100ms")
 }
 
@@ -379,6 +383,69 @@ test "a failing chore whose rest is used up by slow checks doesn't shut another 
     ])
     wait(5s)
     expect started().starts_with("slow slow a slow slow good")
+  })
+}
+
+type Minutes = Int where 1 <= it <= 5
+type Habit { takes: Minutes, succeeds: Bool, is_frequent: Bool, check: Check }
+type Check = absent | passing | hanging
+type Session { lasts: Minutes, ends_by: Stop }
+type Stop = shutdown | crash | power_cut
+
+// Scripts a chore and its check, and returns it as it's saved.
+fn chore_with(habit: Habit, name: Str) -> Text {
+  script(name, exit_code: if habit.succeeds { 0 } else { 1 }, takes: 1m * habit.takes)
+  script("passing-{name}", takes: 0s)
+  script("hanging-{name}", takes: 24h)
+  checks = if habit.check is :absent { "" } else { "\"{habit.check.name}-{name}\"" }
+  saved_chore(name, 1h, if habit.is_frequent { 1m } else { 24h }, checks)
+}
+
+// Lists the chores that `status` says are only waiting for their turn.
+fn ready_chores() -> List<Text> {
+  status = chores("status")
+  status.lines().filter(row => row.contains("  waiting for ")).map(row => "{row.cut(' ').0}")
+}
+
+test "while a chore is ready, no other starts twice ahead of it" (
+  habits: [Habit; 3],
+  sessions: [Session; 4],
+) {
+  names: List<Text> = ["a", "b", "c"]
+  on_laptop(() => {
+    save_chores(List.filled_by(3, i => chore_with(habits[i], names[i])))
+
+    // Each chore that was seen to be ready, and how many commands had been started by then.
+    var sightings = List<(Text, Int)>()
+    for session in sessions {
+      daemon = start_daemon()
+      for _ in 0..session.lasts {
+        for name in ready_chores() { sightings.push((name, Exec.calls.size)) }
+        wait(1m)
+      }
+
+      // Commands start on the half minute. A crash between saving a start and making it is left
+      // out, since the next daemon can't tell that from a crash just after.
+      wait(15s)
+      match session.ends_by {
+        :shutdown => daemon.signal(:term)
+        :crash => daemon.signal(:kill)
+        :power_cut => power_loss()
+      }
+
+      expect daemon.wait_for_exit(1s) is not none
+    }
+
+    // With no grace, a chore stays ready until it starts or its check fails.
+    for (name, count) in sightings {
+      var ahead = List<Text>()
+      for words in Exec.calls[count..] {
+        line = words[3]
+        if line == name or line == "hanging-{name}" { break }
+        expect not ahead.has(line)
+        if names.has(line) { ahead.push(line) }
+      }
+    }
   })
 }
 
