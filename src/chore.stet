@@ -1,4 +1,5 @@
-// One chore: what its owner asked for, how its runs have gone, and how late it is.
+// One chore: what its owner asked for, how its runs have gone, how late it is, and its place in
+// line.
 import json { Json }
 import time
 
@@ -42,6 +43,7 @@ pub type Chore {
   pub readonly added: Moment,
   pub readonly last_success: Moment? = none,
   pub readonly failures: Failures? = none,
+  pub readonly last_start: Moment? = none,
 }
 
 pub Chore is Json
@@ -67,6 +69,22 @@ pub fn Chore.overdue(self, now: Moment) -> Duration {
   if @last_success is some(at) { now - at - @definition.period } else { now - @added }
 }
 
+// The earlier place goes first. In a tie, a chore that hasn't started since it fell due does.
+pub data Place { at: Moment, has_started: Bool }
+
+pub Place is Ordered
+
+// A chore that has had its turn goes behind those that were already waiting, however its run ended.
+pub fn Chore.place(self) -> Place {
+  spec fell_due = @last_success.map(at => at + @definition.period) else @added
+  claim result.at == max(fell_due, @last_start else fell_due)
+  claim result.has_started == (@last_start is some(at) and at >= fell_due)
+
+  due = if @last_success is some(at) { at + @definition.period } else { @added }
+  if @last_start is some(at) and at >= due { return Place { at, has_started: true } }
+  Place { at: due, has_started: false }
+}
+
 // For the claims: the rest after this many failures in a row, unless the period is shorter.
 table full_rest(failure_count: Int) -> Duration {
   1    => 5m
@@ -82,7 +100,7 @@ table full_rest(failure_count: Int) -> Duration {
 }
 
 // Returns how much longer the chore has to rest after a failed run, or none if it needn't. Without
-// a rest, a broken chore would stay the most overdue one, and nothing else would ever run.
+// a rest, a broken chore would run over and over.
 pub fn Chore.rest_left(self, now: Moment) -> Duration? {
   claim if @failures is some(failures) {
     rest = min(full_rest(failures.count), @definition.period)
@@ -121,10 +139,26 @@ fn retry_delay(failure_count: Int) -> Duration {
   min(delay, max_retry_delay)
 }
 
+// A start changes the chore's place in line, and not its age, its grace or its rest.
+pub spec fn is_after_start(was: Chore, chore: Chore, now: Moment) -> Bool {
+  chore.last_start == now
+    and chore.definition == was.definition
+    and chore.added == was.added
+    and chore.last_success == was.last_success
+    and chore.failures == was.failures
+}
+
+pub fn Chore.record_start(edit self, now: Moment) {
+  claim is_after_start(old self, self, now)
+
+  @last_start = now
+}
+
 // Only a successful run resets the chore's age. Any other ending begins a rest.
 pub spec fn is_after_run(was: Chore, chore: Chore, outcome: Outcome) -> Bool {
   chore.added == was.added
     and chore.definition == was.definition
+    and chore.last_start == was.last_start
     and if outcome.ending == :exited(0) {
       chore.last_success == outcome.at and chore.failures is none
     } else {
@@ -147,9 +181,11 @@ pub fn Chore.record_run(edit self, take outcome: Outcome) {
   }
 }
 
-// The chore keeps its age. Its failures are forgotten, since the change may be what mends them.
+// The chore keeps its age and its last start. Its failures are forgotten, since the change may be
+// what mends them.
 pub fn Chore.redefine(edit self, take definition: Definition) {
   claim @added == old @added and @last_success == old @last_success
+  claim @last_start == old @last_start
   claim @definition == definition and @failures is none
 
   @definition = definition
@@ -161,6 +197,7 @@ pub spec fn is_rewound(was: Chore, chore: Chore, now: Moment) -> Bool {
   chore.definition == was.definition
     and chore.added == min(was.added, now)
     and chore.last_success == was.last_success.map(at => min(at, now))
+    and chore.last_start == was.last_start.map(at => min(at, now))
     and chore.failures?.count == was.failures?.count
     and chore.failures?.latest.at == was.failures.map(failures => min(failures.latest.at, now))
 }
@@ -175,6 +212,7 @@ pub fn Chore.rewind(edit self, now: Moment) -> Bool {
 
   var was_ahead = pull_back(edit @added, now)
   if edit @last_success is some(at) and pull_back(edit at, now) { was_ahead = true }
+  if edit @last_start is some(at) and pull_back(edit at, now) { was_ahead = true }
   if edit @failures is some(failures) and pull_back(edit failures.latest.at, now) {
     was_ahead = true
   }

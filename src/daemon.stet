@@ -110,10 +110,21 @@ fn Daemon.follow_schedule(edit self) {
   // Whatever the schedule chooses is started.
   claim after Schedule.advance returned some(launch) { Shell.start(_, launch) called }
 
+  // A run's start is saved first, so that it counts even if the run brings the daemon down.
+  claim before Shell.start(_, launch) {
+    if launch is :run(name, _) {
+      store.save failed _
+        or (last Daemon.observe returned observed
+          and last store.save(_, saved) returned _
+          and saved.get(name)?.last_start == observed.now)
+    }
+  }
+
   if tasks.is_canceled() { return }
   conditions = @observe()
   if @schedule.activity is :stopping { @shell.stop() }
   launch = @schedule.advance(conditions) else return
+  if launch is :run(_, _) { @save() }
   @shell.start(launch)
   if launch is :run(name, _) { Log.line("{name}: started") }
 }

@@ -386,6 +386,71 @@ test "a failing chore whose rest is used up by slow checks doesn't shut another 
   })
 }
 
+// Plays three chores that all succeed. The most overdue one failed 10 minutes ago.
+fn expect_order_after_failure(has_saved_start: Bool, order: Str) {
+  on_laptop(() => {
+    for name in ["backup", "x", "y"] { script(name, takes: 0s) }
+    var more = """
+      "failures": \{ "count": 1, "latest": \{ "at": "{ago(10m)}", "ending": \{ "exited": 1 } } },
+      """
+    if has_saved_start { more.add("\"last_start\": \"{ago(10m)}\",") }
+    _ = start_with([
+      saved_chore("backup", 24h * 5, more: more),
+      saved_chore("x", 1h),
+      saved_chore("y", 1m),
+    ])
+    expect started() == order
+  })
+}
+
+test "a chore that failed goes behind those that were waiting, and ahead of those that weren't" {
+  expect_order_after_failure(has_saved_start: true, order: "x backup y")
+}
+
+test "chores that were saved with no starts stand in line by due time" {
+  expect_order_after_failure(has_saved_start: false, order: "backup x y")
+}
+
+test "a run that's cut short doesn't give its chore more grace" {
+  on_laptop(() => {
+    script("backup", takes: 1h)
+    daemon = start_daemon()
+    add("backup")
+    move_clock(48h)
+    wait(1m)
+    daemon.signal(:term)
+    wait(1m)
+    expect started() == "backup"
+    _ = start_daemon()
+    expect started() == "backup backup" and chores("status").contains("backup  2d ago")
+  })
+}
+
+test "a run goes ahead if its start can't be saved" {
+  on_laptop(() => {
+    script("cleanup")
+    save_chores([saved_chore("cleanup", 1h)])
+    set_disk_fault(:full)
+    daemon = start_daemon()
+    expect started() == "cleanup" and daemon.stderr().contains("couldn't save the chores")
+  })
+}
+
+test "a start that couldn't be saved is saved once the disk works, while the run goes on" {
+  on_laptop(() => {
+    script("power", takes: 2s)
+    for name in ["backup", "tidy"] { script(name, takes: 1h) }
+    _ = start_with([saved_chore("backup", 2h, checks: `"power"`), saved_chore("tidy", 1h)])
+    set_disk_fault(each(:full, :error))
+    wait(2s)
+    set_disk_fault(:ok)
+    wait(1s)
+    power_loss()
+    _ = start_daemon()
+    expect started() == "power backup tidy"
+  })
+}
+
 type Minutes = Int where 1 <= it <= 5
 type Habit { takes: Minutes, succeeds: Bool, is_frequent: Bool, check: Check }
 type Check = absent | passing | hanging

@@ -1,6 +1,8 @@
 // Decides which command starts next, and why each of the other chores has to wait. It uses no
 // ports.
-import ./chore { Chore, Definition, Outcome, ShellLine, is_after_run, is_rewound }
+import ./chore {
+  Chore, Definition, Outcome, Place, ShellLine, is_after_run, is_after_start, is_rewound,
+}
 import ./load { Load }
 
 pub type Name = Text where is_name(it), "has to be letters, digits, dots, dashes and underscores"
@@ -52,7 +54,7 @@ pub type Schedule {
   pub readonly activity: Activity = :idle,
   // The checks that have passed in the present attempt to start a chore.
   pub readonly passed: Set<ShellLine> = Set(),
-  // These chores sit out the rest of the round, so that the less overdue ones get a turn.
+  // These chores sit out the rest of the round, so that those behind them get a turn.
   pub readonly failed_checks: Map<Name, FailedCheck> = Map(),
 }
   // A pass isn't kept for a later attempt.
@@ -94,7 +96,7 @@ pub type Schedule {
   }
 
   // No chore is gained, lost or changed, except by the methods that say exactly how.
-  claim every method except [add, replace, remove, finish, rewind] {
+  claim every method except [add, replace, remove, advance, finish, rewind] {
     identical(@chores, old @chores)
   }
 
@@ -121,6 +123,7 @@ pub fn Schedule.add(edit self, name: Name, take definition: Definition, now: Mom
       and chore.definition == definition
       and chore.added == now
       and chore.last_success is none
+      and chore.last_start is none
       and chore.failures is none
   }
 
@@ -145,6 +148,7 @@ pub fn Schedule.replace(edit self, name: Name, take definition: Definition) {
     @chores.get(other) is some(chore)
       and chore.added == was.added
       and chore.last_success == was.last_success
+      and chore.last_start == was.last_start
   }
 
   // The old command's success would be taken for the new one's.
@@ -193,7 +197,7 @@ pub fn Schedule.obstacle(self, name: Name, chore: Chore, conditions: Conditions)
   :check(try @failed_checks.get(name))
 }
 
-// Returns the most overdue of the chores that have no obstacle. In a tie, the older entry wins.
+// Returns the first in line of the chores that have no obstacle. In a tie, the older entry wins.
 pub fn Schedule.next(self, conditions: Conditions) -> Name? {
   claim if result is none {
     every name, chore in @chores { @obstacle(name, chore, conditions) is not none }
@@ -203,35 +207,40 @@ pub fn Schedule.next(self, conditions: Conditions) -> Name? {
     @chores.get(chosen) is some(first)
       and @obstacle(chosen, first, conditions) is none
       and every name, other in @chores {
-        if @obstacle(name, other, conditions) is none {
-          other.overdue(conditions.now) <= first.overdue(conditions.now)
-        }
+        if @obstacle(name, other, conditions) is none { first.place() <= other.place() }
       }
   }
 
-  var best: Name? = none, best_overdue = 0s
+  // No chore gets a second turn ahead of a ready one that has been waiting since its first.
+  claim if result is some(chosen) and @chores.get(chosen)?.last_start is some(started) {
+    every name, other in @chores {
+      has_started_since = other.last_start is some(at) and at >= started
+      if other.overdue(started) >= 0s and not has_started_since {
+        @obstacle(name, other, conditions) is not none
+      }
+    }
+  }
+
+  var best: (Name, Place)? = none
   for name, chore in @chores {
-    invariant if best is some(chosen) {
+    invariant if best is some((chosen, place)) {
       @chores.get(chosen) is some(first)
         and @obstacle(chosen, first, conditions) is none
-        and best_overdue == first.overdue(conditions.now)
+        and place == first.place()
     }
 
     invariant every seen, other in @chores {
       if not _rest.has(seen) and @obstacle(seen, other, conditions) is none {
-        best is not none and other.overdue(conditions.now) <= best_overdue
+        best is some((_, place)) and place <= other.place()
       }
     }
 
     if @obstacle(name, chore, conditions) is not none { continue }
-    overdue = chore.overdue(conditions.now)
-    if best is none or overdue > best_overdue {
-      best = name
-      best_overdue = overdue
-    }
+    if best is some((_, place)) and place <= chore.place() { continue }
+    best = (name, chore.place())
   }
 
-  best
+  (try best).0
 }
 
 // Returns the command to start now, if there is one. Its outcome has to be passed to `finish`.
@@ -280,7 +289,16 @@ pub fn Schedule.advance(edit self, conditions: Conditions) -> Launch? {
   claim @activity is not :between_checks(_)
   claim every check in @passed { (old @passed).has(check) }
   claim if result is none and has_command(old @activity) { identical(self, old self) }
-  claim identical(@chores, old @chores)
+
+  // Each run is recorded as that chore's start, and a check isn't.
+  claim if result is some(:run(name, _)) {
+    differ_only_at(name, old @chores, @chores)
+      and (old @chores).get(name) is some(was)
+      and @chores.get(name) is some(chore)
+      and is_after_start(was, chore, conditions.now)
+  } else {
+    identical(@chores, old @chores)
+  }
 
   if has_command(@activity) { return none }
   name = @next(conditions) else {
@@ -296,6 +314,7 @@ pub fn Schedule.advance(edit self, conditions: Conditions) -> Launch? {
   }
 
   @end_attempt(:running(name, conditions.now))
+  @chores[name].record_start(conditions.now)
   :run(name, definition)
 }
 

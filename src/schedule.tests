@@ -44,6 +44,44 @@ test "a chore that has just failed lets the others go first" {
   expect schedule.next(quiet(2h + 5m)) == "broken"
 }
 
+// Returns a daily chore that fell due at one time, and whose run at another was cut short.
+fn cut_short(due: Duration, start: Duration) -> Chore {
+  var chore = due_at(due)
+  chore.record_start(at(start))
+  chore
+}
+
+test "a chore that has started goes behind those that were waiting, even in a tie" {
+  var schedule = schedule_of([
+    ("late", due_at(2h + 1s)),
+    ("b", cut_short(1h, 2h)),
+    ("a", cut_short(0s, 2h)),
+    ("tied", due_at(2h)),
+    ("prompt", cut_short(1h, 1h)),
+    ("early", due_at(1h)),
+  ])
+  expect schedule.play(quiet(3h)) == "early prompt tied b a late"
+}
+
+test "a start from before a chore fell due doesn't lose it a tie" {
+  var regular = cut_short(0s, 0s)
+  regular.record_run(ended(1h, :exited(0)))
+  expect schedule_of([("regular", regular), ("new", due_at(25h))]).next(quiet(25h)) == "regular"
+}
+
+test "replacing a chore doesn't forget its start" {
+  var schedule = schedule_of([("a", cut_short(0s, 2h)), ("b", due_at(1h))])
+  schedule.replace("a", daily("mended"))
+  expect schedule.play(quiet(3h)) == "b a"
+}
+
+test "a start that's dated in the future is pulled back" {
+  var schedule = schedule_of([("a", cut_short(0s, 1000h))])
+  expect schedule.rewind(at(1h))
+  schedule.add("b", daily("true"), at(2h))
+  expect schedule.play(quiet(3h)) == "a b"
+}
+
 fn checked(offset: Duration, checks: List<ShellLine>) -> Chore {
   Chore.new(Definition { ..daily("true"), checks }, at(offset))
 }
@@ -84,6 +122,14 @@ test "a failed check stops a chore however late it is, and a pass isn't kept" {
 test "a chore whose check fails lets the others go, and is tried again after each of them" {
   var schedule = schedule_of([("a", checked(0s, ["power"])), ("b", due_at(1h)), ("c", due_at(2h))])
   expect schedule.play(quiet(3h), failing: ["power"]) == "power b power c power"
+}
+
+test "a check isn't a start, so a chore whose check failed keeps its place" {
+  var schedule = schedule_of([("a", checked(0s, ["power"])), ("b", due_at(1h))])
+  _ = schedule.advance(quiet(2h))
+  schedule.finish(ended(2h, :exited(1)))
+  schedule.begin_round()
+  expect schedule.play(quiet(3h)) == "power a b"
 }
 
 test "a chore goes back to waiting if the load rises during its checks" {
@@ -166,6 +212,7 @@ const jobs: List<Job> = [
 // failures in a row, so a rest is always over by the next step.
 test "the chores that run, and their order, match a plain model" (steps: List<Step>) {
   var schedule = schedule_of([]), due = Map<Text, Duration>(), failures = 0
+  var starts = Map<Text, Duration>()
   for job in jobs {
     checks: List<ShellLine> = if job.needs_power { ["power"] } else { [] }
     schedule.add(
@@ -189,13 +236,19 @@ test "the chores that run, and their order, match a plain model" (steps: List<St
     var failing = List<Text>(), expected = List<Text>()
     if not has_power { failing.push("power") }
     if is_broken and failures < 3 { failing.push("index") }
-    for job in jobs.sorted_by(job => due[job.name]) {
+    line = jobs.sorted_by(job => {
+      start = starts.get(job.name) else -1h
+      (max(due[job.name], start), start >= due[job.name])
+    })
+
+    for job in line {
       late = now - due[job.name]
       if late < 0s or (not is_low and late < job.grace) or (job.needs_power and not has_power) {
         continue
       }
 
       expected.push(job.name)
+      starts[job.name] = now
       if not failing.has(job.name) { due[job.name] = now + job.period }
       if job.name == "index" {
         failures = if failing.has("index") { failures + 1 } else { 0 }

@@ -93,3 +93,14 @@ wait_for test -s home/long.pid
 "$PROGRAM" remove long
 wait_for is_gone long.pid
 test "$(cat home/runs)" = ran
+
+# A chore that kills the daemon as soon as it starts has still had its turn.
+"$PROGRAM" add gate 'until [ -e open ]; do sleep 0.1; done' --every 1d --grace 0s
+"$PROGRAM" add fatal "[ -e order ] || { : > order; kill -KILL $daemon; exit; }; echo fatal >> order" \
+  --every 1d --grace 0s
+"$PROGRAM" add tidy 'echo tidy >> order' --every 1d --grace 0s
+touch home/open
+wait $daemon || true
+start_daemon --max-load 100000 --settle 0s
+wait_for shows fatal 'not due yet'
+test "$(head -n 1 home/order)" = tidy
