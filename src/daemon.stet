@@ -2,7 +2,7 @@
 import io
 import system
 import tasks
-import ./chore { Outcome }
+import ./chore { Definition, Outcome, is_rewound }
 import ./clocks
 import ./control { Server }
 import ./explain
@@ -107,8 +107,24 @@ fn Daemon.begin_round_if_due(edit self, now: MonotonicTime) {
 }
 
 fn Daemon.follow_schedule(edit self) {
-  // Whatever the schedule chooses is started.
-  claim after Schedule.advance returned some(launch) { Shell.start(_, launch) called }
+  // Whatever the schedule chooses is started, unless it's a run that has to be called off.
+  claim after Schedule.advance returned some(launch) {
+    Shell.start(_, launch) called or (launch is :run(_, _) and Daemon.must_call_off returned true)
+  }
+
+  // A run that's called off isn't a start, so no chore loses its place by it.
+  claim after Daemon.must_call_off returned true { Shell.start never called and store.save called }
+  claim Daemon.must_call_off never returned true
+    or (last Daemon.observe returned observed and every name, was in old @schedule.chores {
+      @schedule.chores.get(name) is some(chore) and is_rewound(was, chore, observed.now)
+    })
+
+  // No time is spent on a save between the last look at the clocks and a run.
+  claim before Shell.start(_, launch) {
+    if launch is :run(_, definition) {
+      after Daemon.save returned _ { Daemon.must_call_off(_, definition) returned false }
+    }
+  }
 
   // A run's start is saved first, so that it counts even if the run brings the daemon down.
   claim before Shell.start(_, launch) {
@@ -123,11 +139,38 @@ fn Daemon.follow_schedule(edit self) {
   if tasks.is_canceled() { return }
   conditions = @observe()
   if @schedule.activity is :stopping { @shell.stop() }
+  earlier = @schedule
   launch = @schedule.advance(conditions) else return
-  if launch is :run(_, _) { @save() }
+  if launch is :run(_, definition) {
+    @save()
+    if @must_call_off(definition) {
+      @schedule = earlier  // The next `observe` forgets any passes that have gone stale.
+      return @save()
+    }
+  }
+
   @shell.start(launch)
   if launch is :run(name, _) { Log.line("{name}: started") }
 }
+
+// Saving a run's start takes time, in which the daemon may be told to stop, or the grounds for
+// choosing that run may go stale.
+fn Daemon.must_call_off(self, definition: Definition) -> Bool {
+  claim last clocks.read returned reading
+    and result
+      == (is_told_to_stop returned true
+        or reading.has_jumped_since(@last_reading)
+        or (definition.checks.size > 0 and reading.steady - @last_reading.steady > 1m))
+
+  reading = clocks.read()
+  was_held_up = reading.steady - @last_reading.steady > max_gap_in_checks
+  is_told_to_stop()
+    or reading.has_jumped_since(@last_reading)
+    or (was_held_up and not definition.checks.is_empty())
+}
+
+// A claim can ask about this, and not about `tasks.is_canceled` itself.
+fn is_told_to_stop() -> Bool { tasks.is_canceled() }
 
 fn Daemon.finish(edit self, outcome: Outcome) {
   claim if old @schedule.activity is :running(_, _) {

@@ -666,6 +666,51 @@ test "a check that passed while the daemon was paused doesn't count once it resu
   })
 }
 
+// Returns while the daemon is saving the start of `backup`, whose check has just passed.
+fn stall_start() -> HostProcess {
+  for line in ["power", "backup", "tidy"] { script(line, takes: 2s) }
+  daemon = start_with([saved_chore("backup", 2h, checks: `"power"`), saved_chore("tidy", 1h)])
+  set_disk_fault(:stalled("/home/ann/.local/state/chores"))
+  wait(2s)
+  expect started() == "power"
+  daemon
+}
+
+test "a pass doesn't outlast a sleep or a long wait while the start is being saved" {
+  on_laptop(() => {
+    _ = stall_start()
+    if each(true, false) { sleep_for(8h) } else { wait(61s) }
+    set_disk_fault(:ok)
+    wait(10s)
+    expect started() == "power power backup tidy"
+  })
+}
+
+test "a chore keeps its place if the daemon is told to stop while its start is being saved" {
+  on_laptop(() => {
+    daemon = stall_start()
+    daemon.signal(:term)
+    wait(1s)
+    set_disk_fault(:ok)
+    expect daemon.wait_for_exit(1s) == 0 and started() == "power"
+    _ = start_daemon()
+    wait(10s)
+    expect started() == "power power backup tidy"
+  })
+}
+
+test "a slow disk doesn't keep a chore from running, if it has no checks to go stale" {
+  on_laptop(() => {
+    script("backup")
+    _ = start_daemon()
+    add("backup")
+    set_disk_fault(:slow(2m))
+    set_load(quiet)
+    wait(10m)
+    expect started() == "backup"
+  })
+}
+
 test "a slow check isn't taken for a pause, even if the daemon has nothing else to wake for" {
   on_laptop(() => {
     for line in ["power", "wifi", "disk", "backup"] { script(line, takes: 29s) }
