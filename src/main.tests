@@ -543,6 +543,24 @@ test "removing a running chore stops it, and the next one starts once it has gon
   })
 }
 
+test "removing a running chore stops it even if that can't be saved, and the chore is kept" {
+  on_laptop(() => {
+    script("filler", takes: 60s)
+    _ = start_with([saved_chore("filler", 1h)])
+    set_disk_fault(:full)
+    result = run_command("remove filler")
+    wait(1s)
+    expect chores("status").contains("will retry in 4m 5")
+    expect chores("status").contains("as its last run was stopped")
+    expect result.exit_code == 1 and result.stdout == ""
+    expect result.stderr.starts_with("chores: filler wasn't removed, because saving failed: ")
+    expect result.stderr.ends_with("; its run is being stopped all the same\n")
+
+    set_disk_fault(:ok)
+    expect chores("remove filler") == "removed filler\n"
+  })
+}
+
 test "a chore runs once on a full disk, and its success is saved when there's room" {
   on_laptop(() => {
     script("cleanup")
