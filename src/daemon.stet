@@ -272,6 +272,16 @@ fn Daemon.answer(edit self, request: Request) -> Reply {
     last store.save(@file, saved) returned _ and not saved.has(named.name)
   }
 
+  // Whatever comes of it, a request to remove a running chore stops that run, and no other request
+  // does. `follow_schedule` stops a command that the schedule has given up.
+  spec removes_run = request is :remove(named)
+    and old @schedule.activity is :running(active, _)
+    and active == named.name
+  claim (Shell.stop called) == (removes_run and @schedule.activity is not :stopping)
+  claim if not removes_run and old @schedule.activity is :running(_, _) {
+    @schedule.activity == old @schedule.activity
+  }
+
   conditions = @observe()
   match request {
     :status => protocol.done(explain.status(@schedule, conditions))

@@ -7,8 +7,8 @@ import tasks
 import time
 import unix { Process }
 import server/scenarios {
-  CommandResult, HostProcess, becomes_true, move_clock, power_loss, read_file, remove_file,
-  run_command, set_disk_fault, start_command, wait, write_file,
+  CommandResult, DiskFault, HostProcess, becomes_true, move_clock, power_loss, read_file,
+  remove_file, run_command, set_disk_fault, start_command, wait, write_file,
 }
 
 with scenarios
@@ -558,6 +558,29 @@ test "removing a running chore stops it even if that can't be saved, and the cho
 
     set_disk_fault(:ok)
     expect chores("remove filler") == "removed filler\n"
+  })
+}
+
+test "whatever the disk does, a request stops a command just if it should" {
+  fault = each(DiskFault.ok, DiskFault.full, DiskFault.error)
+  is_checking = each(false, true)
+  request = each("remove a", "remove b", "remove c", "replace a a --every 1d --grace 0s")
+  on_laptop(() => {
+    for line in ["a", "b", "power"] { script(line, takes: 20s) }
+    checks = if is_checking { `"power"` } else { "" }
+    _ = start_with([saved_chore("a", 2h, checks: checks), saved_chore("b", 1h)])
+    set_disk_fault(fault, optional: true)
+    result = run_command(request)
+    wait(1s)
+
+    removes_run = request == "remove a" and not is_checking
+    is_changed = result.exit_code == 0 and request.contains(" a")
+    expect Exec.signals.has(:term) == (removes_run or is_changed)
+    expect result.stderr.contains("being stopped") == (removes_run and fault is not :ok)
+    if fault is not :ok {
+      status = chores("status")
+      expect result.exit_code == 1 and status.contains("\na ") and status.contains("\nb ")
+    }
   })
 }
 
