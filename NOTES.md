@@ -1,7 +1,7 @@
 # Notes
 
 ## Open questions about the spec
-- **Should `remove` stop a run when the disk is full?** A change that can't be saved is refused, so `remove` can't stop the very chore that's filling the disk. The alternative is to stop the run, and keep the chore.
+None.
 
 ## Rules that must always hold
 1. A chore never starts unless all of its checks have just passed, however late it is.
@@ -9,7 +9,7 @@
 3. Only a successful run resets a chore's age.
 4. A chore waits for low load during its grace time, and no longer.
 5. Chores run one at a time, in the order of their places in line, and one that can't start doesn't hold up the rest.
-6. Once I'm told that a chore was added or removed, no crash or power cut undoes that.
+6. I'm never told that a chore was added or removed unless that has been saved, and then no crash or power cut undoes that.
 7. No other user can add, remove or see my chores.
 8. While a chore is ready, no other chore starts twice ahead of it, even across shutdowns and crashes, so long as saving works and the clock isn't set back.
 9. Losing its place never changes a chore's age, or gives it more grace.
@@ -27,6 +27,7 @@
 - A run ends when its shell exits. Processes that it leaves behind are left alone, unless the run was stopped, and what they print from then on is discarded.
 - A timeout doesn't count time spent asleep. A run that's stopped gets SIGTERM, and SIGKILL 10 seconds later, and isn't a success even if it then exits with 0.
 - Removing a running chore stops it. Replacing one is refused.
+- A change that can't be saved is refused, and changes nothing, except that `remove` still stops that chore's run and says so. The chore is kept, and the run counts as failed. A check isn't stopped.
 - Replacing a chore keeps its age and its last start, and ends any rest after a failure.
 - Only the last 2 KiB of a failed run's output is kept, and none of a successful run's.
 - If the load can't be read, it doesn't count as low.

@@ -8,7 +8,7 @@ import ./control { Server }
 import ./explain
 import ./load
 import ./protocol { Reply, Request }
-import ./schedule { Conditions, Refusal, Schedule }
+import ./schedule { Conditions, Name, Refusal, Schedule }
 import ./shell { Shell }
 import ./store
 
@@ -136,7 +136,12 @@ fn Daemon.follow_schedule(edit self) {
     }
   }
 
-  if tasks.is_canceled() { return }
+  // A command that the schedule has given up is stopped, here or by the shutdown.
+  claim if old @schedule.activity is :stopping {
+    Shell.stop called or is_told_to_stop returned true
+  }
+
+  if is_told_to_stop() { return }
   conditions = @observe()
   if @schedule.activity is :stopping { @shell.stop() }
   earlier = @schedule
@@ -297,8 +302,17 @@ fn Daemon.answer(edit self, request: Request) -> Reply {
     )
     :replace(entry) =>
       @change("replaced", entry.name, (edit schedule) => schedule.replace(entry.name, entry.chore))
-    :remove(named) => @change("removed", named.name, (edit schedule) => schedule.remove(named.name))
+    :remove(named) => @remove(named.name)
   }
+}
+
+// A run is stopped even if its chore has to be kept, since it may be what's filling the disk.
+fn Daemon.remove(edit self, name: Name) -> Reply {
+  reply = @change("removed", name, (edit schedule) => schedule.remove(name))
+  is_still_running = @schedule.activity is :running(active, _) and active == name
+  if not is_still_running { return reply }
+  @shell.stop()
+  protocol.refused("{reply.text}; its run is being stopped all the same")
 }
 
 // A change is made to a copy, which only takes effect once it has been saved.

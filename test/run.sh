@@ -94,6 +94,21 @@ wait_for test -s home/long.pid
 wait_for is_gone long.pid
 test "$(cat home/runs)" = ran
 
+# A run is stopped even if its removal can't be saved. No file can be renamed over a folder.
+"$PROGRAM" add filler 'sleep 60 & echo $! > filler.pid; wait' --every 1d --grace 0s
+wait_for test -s home/filler.pid
+saved=home/.local/state/chores/chores.json
+rm $saved
+mkdir $saved
+status=0
+"$PROGRAM" remove filler 2> refusal || status=$?
+test $status = 1
+grep "filler wasn't removed, because saving failed: .*its run is being stopped" refusal
+wait_for is_gone filler.pid
+wait_for shows filler 'its last run was stopped'
+rmdir $saved
+test "$("$PROGRAM" remove filler)" = "removed filler"
+
 # A chore that kills the daemon as soon as it starts has still had its turn.
 "$PROGRAM" add gate 'until [ -e open ]; do sleep 0.1; done' --every 1d --grace 0s
 "$PROGRAM" add fatal "[ -e order ] || { : > order; kill -KILL $daemon; exit; }; echo fatal >> order" \
