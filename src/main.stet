@@ -91,6 +91,15 @@ claim never uses network except [
   children.Children.add,
   children.Children.wait,
   children.Children.stop_all,
+  Net.read,
+]
+
+// The one read outside those libraries is in `Output.read`, and is of the command's own pipe.
+claim never uses Net.read except [
+  conns.Conns.wait_and_accept,
+  net.Conn.next_line,
+  children.Children.wait,
+  children.Children.stop_all,
   shell.Output.read,
 ]
 

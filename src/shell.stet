@@ -30,6 +30,13 @@ pub type Shell {
   output: Output = Output {},
   is_stopping: Bool = false,
 }
+  // Only starting a command gives the shell a pipe.
+  claim every pub method except [start] { @output.pipe is none or @output.pipe == old @output.pipe }
+
+  // No other connection is read in its place, even for a moment.
+  claim every pub method {
+    before Output.read(output) { output.pipe is none or output.pipe == old @output.pipe }
+  }
 
 pub fn Shell.new(home: Path) -> Shell { Shell { home, children: Children<Int>.new(0) } }
 
@@ -42,6 +49,12 @@ pub fn Shell.start(edit self, launch: Launch) {
   }
 
   claim exec.start.calls.size == if Exec.pipe returned :ok(_, _) { 1 } else { 0 }
+
+  // The pipe that's read is a new one, whose other end is this command's output.
+  claim if @output.pipe is some(pipe) { last Exec.pipe returned :ok(reader, _) and pipe == reader }
+  claim before exec.start(_, options) {
+    last Exec.pipe returned :ok(_, writer) and options.output == :conn(writer.id())
+  }
 
   match launch {
     // Checks are repeated all day, so whatever one leaves behind is killed.
@@ -127,7 +140,9 @@ pub fn Shell.shut_down(edit self) {
 }
 
 // Reads until nothing can write any more, or the task is canceled.
-fn Output.read(edit self) {
+fn Output.read(edit self) uses Net.read {
+  claim before Net.read(connection, _, _) { old @pipe is some(pipe) and connection == pipe }
+
   while @pipe is some(pipe) {
     var bytes = List<u8>()
     match Net.read(pipe, edit bytes, 1 << 16) {
