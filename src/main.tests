@@ -752,6 +752,16 @@ test "a slow disk doesn't keep a chore from running, if it has no checks to go s
   })
 }
 
+test "a slow disk doesn't keep a chore with checks from running, or those behind it" {
+  on_laptop(() => {
+    for line in ["power", "backup", "tidy"] { script(line, takes: 2s) }
+    _ = start_with([saved_chore("backup", 2h, checks: `"power"`), saved_chore("tidy", 1h)])
+    set_disk_fault(:slow(2m))
+    wait(1h)
+    expect started() == "power power backup tidy"
+  })
+}
+
 test "a slow check isn't taken for a pause, even if the daemon has nothing else to wake for" {
   on_laptop(() => {
     for line in ["power", "wifi", "disk", "backup"] { script(line, takes: 29s) }
