@@ -762,6 +762,43 @@ test "a slow disk doesn't keep a chore with checks from running, or those behind
   })
 }
 
+type SyncSeconds = Int where 0 <= it <= 180
+
+test "however slow the disk is, each chore runs once, on a fresh pass, and that's saved" (
+  sync_seconds: SyncSeconds,
+  has_check: [Bool; 3],
+) {
+  names: List<Text> = ["a", "b", "c"]
+  on_laptop(() => {
+    for name in names {
+      for line in [name, "check-{name}"] { script(line, takes: 2s) }
+    }
+
+    save_chores(List.filled_by(3, i => {
+      saved_chore(names[i], 1h, checks: if has_check[i] { "\"check-{names[i]}\"" } else { "" })
+    }))
+
+    _ = start_daemon()
+    set_disk_fault(:slow(1s * sync_seconds), optional: true)
+
+    // When each command was last started, to within 10 seconds.
+    var times = Map<Text, MonotonicTime>(), seen = 0
+    for _ in 0..720 {
+      for words in Exec.calls[seen..] { times[words[3]] = Clock.monotonic() }
+      seen = Exec.calls.size
+      wait(10s)
+    }
+
+    power_loss()
+    set_disk_fault(:ok)
+    _ = start_daemon()
+    expect started().words().filter(line => names.has(line)).join(" ") == "a b c"
+    for i, name in names {
+      if has_check[i] { expect 0s <= times[name] - times["check-{name}"] <= 80s }
+    }
+  })
+}
+
 test "a slow check isn't taken for a pause, even if the daemon has nothing else to wake for" {
   on_laptop(() => {
     for line in ["power", "wifi", "disk", "backup"] { script(line, takes: 29s) }
