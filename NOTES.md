@@ -21,7 +21,8 @@ None.
 - A chore's checks run in order, and stop at the first that fails. They don't run while it's waiting for anything else.
 - A check that takes over 30 seconds has failed. Whatever a check leaves running is killed.
 - If the daemon is paused for over a minute during a chore's checks, as by Ctrl-Z, they start over.
-- A run's start is saved just before its command begins. If the daemon is told to stop or the machine sleeps during that save, the run is called off, and the chore keeps its place. So is one with checks if the save takes over a minute, and they start over.
+- A run's start is saved just before its command begins. If the daemon is told to stop or the machine sleeps during that save, the run is called off, and the chore keeps its place. A crash between the save and the command counts as a start.
+- If that save takes over a minute, a run with checks is called off too, and they start over. The next run's start is then saved just after its command begins, so that a slow disk can't keep calling runs off.
 - A failed check is repeated one `--poll` interval after the last check of any chore failed, or when a run ends. If another chore's checks are under way by then, they go first.
 - Checks and load only decide whether a chore starts. A run carries on if the machine is then unplugged, gets busy or sleeps.
 - A run ends when its shell exits. Processes that it leaves behind are left alone, unless the run was stopped, and what they print from then on is discarded.

@@ -32,6 +32,9 @@ type Daemon {
   needs_save: Bool = false,
   // A round that falls due in the middle of an attempt begins once that's over.
   is_round_due: Bool = false,
+  // The last start took so long to save that its run was called off. The next is saved once its
+  // command has begun, or a disk that stays slow would call off every run.
+  is_disk_slow: Bool = false,
 }
   // The next round is never set for more than one interval from now.
   claim every method {
@@ -128,11 +131,26 @@ fn Daemon.follow_schedule(edit self) {
 
   // A run's start is saved first, so that it counts even if the run brings the daemon down.
   claim before Shell.start(_, launch) {
-    if launch is :run(name, _) {
+    if launch is :run(name, _) and not old @is_disk_slow {
       store.save failed _
         or (last Daemon.observe returned observed
           and last store.save(_, saved) returned _
           and saved.get(name)?.last_start == observed.now)
+    }
+  }
+
+  // The exception is the one run that follows a wait of over a minute. It isn't called off, and its
+  // start is saved straight afterward.
+  claim if @is_disk_slow and not old @is_disk_slow {
+    Daemon.must_call_off returned true
+      and last Clock.monotonic returned now
+      and now - @last_reading.steady > 1m
+  }
+
+  claim if old @is_disk_slow { Daemon.must_call_off never called }
+  claim after Shell.start(_, launch) returned _ {
+    if launch is :run(_, _) {
+      not @is_disk_slow and (store.save called) == old @is_disk_slow
     }
   }
 
@@ -146,16 +164,21 @@ fn Daemon.follow_schedule(edit self) {
   if @schedule.activity is :stopping { @shell.stop() }
   earlier = @schedule
   launch = @schedule.advance(conditions) else return
-  if launch is :run(_, definition) {
+  if launch is :run(_, definition) and not @is_disk_slow {
     @save()
     if @must_call_off(definition) {
+      @is_disk_slow = Clock.monotonic() - @last_reading.steady > max_gap_in_checks
       @schedule = earlier  // The next `observe` forgets any passes that have gone stale.
       return @save()
     }
   }
 
   @shell.start(launch)
-  if launch is :run(name, _) { Log.line("{name}: started") }
+  if launch is :run(name, _) {
+    Log.line("{name}: started")
+    if @is_disk_slow { @save() }
+    @is_disk_slow = false
+  }
 }
 
 // Saving a run's start takes time, in which the daemon may be told to stop, or the grounds for

@@ -727,6 +727,19 @@ test "a pass doesn't outlast a sleep or a long wait while the start is being sav
   })
 }
 
+test "the start that follows a long wait for the disk still counts" {
+  on_laptop(() => {
+    daemon = stall_start()
+    script("backup", takes: 1h)
+    wait(61s)
+    set_disk_fault(:ok)
+    wait(10s)
+    daemon.signal(:kill)
+    _ = start_daemon()
+    expect started() == "power power backup tidy"
+  })
+}
+
 test "a chore keeps its place if the daemon is told to stop while its start is being saved" {
   on_laptop(() => {
     daemon = stall_start()
