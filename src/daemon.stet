@@ -42,6 +42,11 @@ type Daemon {
       or any Clock.monotonic() returned now { @next_round == now + @options.poll }
   }
 
+  // Only `follow_schedule`, which alone advances the schedule, decides when a start is saved.
+  claim every method {
+    @is_disk_slow == old @is_disk_slow or Schedule.advance called
+  }
+
 // Serves until the task is canceled. A run that's cut short by that isn't recorded, even if it then
 // exits with 0, so it's still due at the next start.
 pub fn run(socket: Path, file: Path, options: Options) {
@@ -116,7 +121,12 @@ fn Daemon.follow_schedule(edit self) {
   }
 
   // A run that's called off isn't a start, so no chore loses its place by it.
-  claim after Daemon.must_call_off returned true { Shell.start never called and store.save called }
+  claim after Daemon.must_call_off returned true {
+    Shell.start never called
+      and (store.save failed _
+        or (last store.save(_, saved) returned _ and identical(saved, @schedule.chores)))
+  }
+
   claim Daemon.must_call_off never returned true
     or (last Daemon.observe returned observed and every name, was in old @schedule.chores {
       @schedule.chores.get(name) is some(chore) and is_rewound(was, chore, observed.now)

@@ -31,7 +31,9 @@ pub type Shell {
   is_stopping: Bool = false,
 }
   // Only starting a command gives the shell a pipe.
-  claim every pub method except [start] { @output.pipe is none or @output.pipe == old @output.pipe }
+  claim every pub method {
+    @output.pipe is none or @output.pipe == old @output.pipe or Shell.spawn called
+  }
 
   // No other connection is read in its place, even for a moment.
   claim every pub method {
