@@ -13,6 +13,9 @@ None.
 7. No other user can add, remove or see my chores.
 8. While a chore is ready, no other chore starts twice ahead of it, even across shutdowns and crashes, so long as saving works and the clock isn't set back.
 9. Losing its place never changes a chore's age, or gives it more grace.
+10. A chore that's owed an alert is only silenced by a delivered one that named it, and never for longer than `--remind`.
+11. No alert names a chore that wasn't late when it began, and nothing that a chore prints is run as a command.
+12. However an alert behaves, it never holds up a chore or a client, or changes a chore's age or place in line.
 
 ## Other rules that a user would notice
 - "Most overdue" is measured in time and not in periods, so a weekly chore that's two days late is more overdue than a daily one that's one day late.
@@ -29,7 +32,15 @@ None.
 - A timeout doesn't count time spent asleep. A run that's stopped gets SIGTERM, and SIGKILL 10 seconds later, and isn't a success even if it then exits with 0.
 - Removing a running chore stops it. Replacing one is refused.
 - A change that can't be saved is refused, and changes nothing, except that `remove` still stops that chore's run and says so. The chore is kept, and the run counts as failed. A check isn't stopped.
-- Replacing a chore keeps its age and its last start, and ends any rest after a failure.
+- Replacing a chore keeps its age, its last start, its last delivered alert and its count of runs cut short. It forgets its failures, which ends any rest.
+- A run was cut short if the daemon starts and finds its start saved, but not its result. One that was called off wasn't, and one that ran out of time has failed instead.
+- For an alert, a chore is blocked from when its check fails until it's let go to try again. So one that's then waiting behind another chore, or running its check again, isn't owed an alert on that ground.
+- `--patience` counts from when a chore last became late. A `replace` that leaves it late doesn't reset that count.
+- An alert waits for the checks that are under way, for at most a `--poll` interval, so that chores that are blocked together are named together.
+- An alert that's stopped gets SIGTERM, and SIGKILL a second later, and isn't delivered even if it then exits with 0.
+- What an alert prints is discarded. Processes that it leaves behind are left alone, unless it was stopped.
+- A delivery is dated when its alert ends. If saving it takes over a minute, the next alert waits as long again, so that a slow disk can't keep making checks start over.
+- In `late` and in alerts, control characters are replaced as they are in `status`, so each chore has just one line.
 - Only the last 2 KiB of a failed run's output is kept, and none of a successful run's.
 - If the load can't be read, it doesn't count as low.
 - Setting the clock by over 2 seconds is treated as a sleep. Any of a chore's dates that are then in the future are pulled back to the present, so a wrong clock can make a chore run early, but once it's corrected no chore is more than a period from being due.
@@ -37,6 +48,6 @@ None.
 - If chores.json is a link that leads out of its folder, it's read, but every save fails. Link the whole folder instead.
 - If the daemon's standard error is a pipe that nobody reads, the daemon waits once that's full.
 - A damaged chores.json stops the daemon from starting, and is left as it is.
-- A period or a timeout is at least a second. A name has only ASCII letters, digits, dots, dashes and underscores.
+- A period, a timeout, `--late-after`, `--patience` or `--remind` is at least a second. A name has only ASCII letters, digits, dots, dashes and underscores.
 - A request is at most 1 MiB, and is refused if it has an unknown field. The daemon serves 64 clients at once, and drops one that's silent for 30 seconds.
-- A client exits with 1 if it's refused or gets no answer, and with 2 for a mistake in its command line. The daemon exits with 0 at SIGTERM, SIGINT or SIGHUP.
+- A client exits with 1 if it's refused or gets no answer, and with 2 for a mistake in its command line. `late` exits with 3 if it lists a chore. The daemon exits with 0 at SIGTERM, SIGINT or SIGHUP.
