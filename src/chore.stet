@@ -16,7 +16,11 @@ pub data Definition {
   grace: Grace,
   checks: List<ShellLine> = [],
   timeout: Span? = none,
+  late_after: Span? = none,
 }
+
+// How far overdue a chore can get before it's late.
+pub fn Definition.allowance(self) -> Duration { @late_after else (@grace + @period) }
 
 // How a run or a check ended.
 pub type Ending =
@@ -67,6 +71,19 @@ pub fn Chore.overdue(self, now: Moment) -> Duration {
   }
 
   if @last_success is some(at) { now - at - @definition.period } else { now - @added }
+}
+
+pub fn Chore.is_late(self, now: Moment) -> Bool {
+  claim if @definition.late_after is some(limit) {
+    result == (@overdue(now) >= limit)
+  } else {
+    result == (@overdue(now) >= @definition.grace + @definition.period)
+  }
+
+  // A chore that isn't due is never late, and nor is one that has only just fallen due.
+  claim if result { @overdue(now) >= 1s }
+
+  @overdue(now) >= @definition.allowance()
 }
 
 // The earlier place goes first. In a tie, a chore that hasn't started since it fell due does.

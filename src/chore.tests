@@ -46,3 +46,9 @@ test "dates in the future are pulled back, and others are left alone" {
   expect not backup.rewind(at(1001h)) and backup.overdue(at(1001h)) == 1h
   expect backup.rewind(at(0s)) and backup.overdue(at(0s)) == 0s and backup.rest_left(at(0s)) == 5m
 }
+
+test "a chore whose grace and period are both as long as can be is never late" {
+  longest = Duration.from_ms(Int.max_value())
+  endless = Definition { ..daily("backup"), period: longest, grace: longest }
+  expect not Chore.new(endless, at(0s)).is_late(at(24h * 365 * 1000))
+}

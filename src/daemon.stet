@@ -323,6 +323,7 @@ fn Daemon.answer(edit self, request: Request) -> Reply {
   conditions = @observe()
   match request {
     :status => protocol.done(explain.status(@schedule, conditions))
+    :late => protocol.done(explain.late(@schedule, conditions))
     :show(named) => {
       details = explain.details(@schedule, named.name, conditions)
         else return protocol.refused(explain.refusal(:no_such_chore, named.name))

@@ -82,17 +82,34 @@ fn due(chore: Chore, now: Moment) -> Text {
   if overdue < 0s { "in {roughly(-overdue)}" } else { "{roughly(overdue)} ago" }
 }
 
+fn most_overdue_first(schedule: Schedule, now: Moment) -> List<Name> {
+  schedule.chores.keys().sorted_by(name => -schedule.chores[name].overdue(now))
+}
+
 // Returns a table with a line for each chore, the most overdue first.
 pub fn status(schedule: Schedule, conditions: Conditions) -> Text {
   if schedule.chores.is_empty() { return "no chores\n" }
 
-  entries = schedule.chores.entry_list().sorted_by(entry => -entry.value.overdue(conditions.now))
   var rows: List<List<Text>> = [["CHORE", "DUE", "STATE"]]
-  for entry in entries {
-    (name, chore) = (entry.key, entry.value)
+  for name in most_overdue_first(schedule, conditions.now) {
+    chore = schedule.chores[name]
     rows.push([name, due(chore, conditions.now), state(schedule, name, chore, conditions)])
   }
 
+  unicode.format_table(rows, [])
+}
+
+// Returns a line for each late chore, in the order of `status`.
+pub fn late(schedule: Schedule, conditions: Conditions) -> Text {
+  var rows = List<List<Text>>()
+  for name in most_overdue_first(schedule, conditions.now) {
+    chore = schedule.chores[name]
+    if not chore.is_late(conditions.now) { continue }
+    overdue = roughly(chore.overdue(conditions.now))
+    rows.push(["{name} is {overdue} overdue: {state(schedule, name, chore, conditions)}"])
+  }
+
+  // A table of one column replaces control characters just as that of `status` does.
   unicode.format_table(rows, [])
 }
 
@@ -104,6 +121,7 @@ pub fn details(schedule: Schedule, name: Name, conditions: Conditions) -> Text? 
     ["command", definition.command],
     ["every", roughly(definition.period)],
     ["grace", roughly(definition.grace)],
+    ["late after", roughly(definition.allowance())],
   ]
 
   if definition.timeout is some(timeout) { rows.push(["timeout", roughly(timeout)]) }

@@ -44,3 +44,19 @@ test "a command's output can't control the terminal" {
   schedule = Schedule.new(Map.of_pairs([("broken", broken)]))
   expect status(schedule, Conditions { now: at(0s), load: :low }).ends_with(": \u{fffd}[2Jgone\n")
 }
+
+test "each late chore has one line, the most overdue first" {
+  var broken = Chore.new(daily("false"), at(1h))
+  broken.record_run(Outcome { at: at(80h), ending: :exited(1), output: "\u{1b}[2J\rgone" })
+  schedule = Schedule.new(Map.of_pairs([
+    ("broken", broken),
+    ("recent", Chore.new(daily("true"), at(51h))),
+    ("oldest", Chore.new(daily("true"), at(0s))),
+  ]))
+
+  expect late(schedule, Conditions { now: at(80h), load: :low }) == """
+    oldest is 3d 8h overdue: ready to start
+    broken is 3d 7h overdue: will retry in 5m, as its last run exited with 1 (0s ago): \u{fffd}[2J\u{fffd}gone
+
+    """
+}

@@ -131,6 +131,7 @@ type Action =
   | replace(name: Name, command: ShellLine, ChoreOptions)  // redefine a chore, and keep its age
   | remove(name: Name)  // forget a chore, and stop it if it's running
   | status  // say why each chore is waiting
+  | late  // list the chores that are late, and exit with 3 if there are any
   | show(name: Name)  // print a chore's settings and how its last run went
 
 Action is cli.Cli
@@ -157,6 +158,7 @@ data ChoreOptions {
   grace: Delay,             // how long it waits for low load once it's due
   checks: List<ShellLine>,  // a shell command that has to succeed before each run
   timeout: Span?,           // stop a run that takes longer than this, and count it as failed
+  late_after: Span?,        // how far overdue it's late, if not its grace plus its period
 }
 
 ChoreOptions is cli.Cli {
@@ -164,11 +166,12 @@ ChoreOptions is cli.Cli {
   grace as "--grace DURATION"
   checks as "--check COMMAND"
   timeout as "--timeout DURATION"
+  late_after as "--late-after DURATION"
 }
 
 fn entry(name: Name, command: ShellLine, options: ChoreOptions) -> Entry {
-  ChoreOptions { period, grace, checks, timeout } = options
-  Entry { name, chore: Definition { command, period, grace, checks, timeout } }
+  ChoreOptions { period, grace, checks, timeout, late_after } = options
+  Entry { name, chore: Definition { command, period, grace, checks, timeout, late_after } }
 }
 
 const writable_by_others = 0o022
@@ -257,8 +260,9 @@ fn send(folder: Path, request: Request) -> u8 {
   }
 
   if not reply.ok { return report_error(reply.text) }
+  if request is :late and reply.text.is_empty() { return 0 }
   Console.print(reply.text.trim_end())
-  0
+  if request is :late { 3 } else { 0 }
 }
 
 fn main() -> u8 {
@@ -270,6 +274,7 @@ fn main() -> u8 {
     :replace(name, command, options) => send(folder, :replace(entry(name, command, options)))
     :remove(name) => send(folder, :remove(Named { name }))
     :status => send(folder, :status)
+    :late => send(folder, :late)
     :show(name) => send(folder, :show(Named { name }))
   }
 }

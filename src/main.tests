@@ -88,6 +88,8 @@ test "a mistake in the command line exits with 2" {
     "add a b --every 1d --grace=-1h",
     "add a ' ' --every 1d --grace 1h",
     "add a b --every 1d --grace 1h --check ''",
+    "add a b --every 1d --grace 1h --late-after 999ms",
+    "replace a b --every 1d --grace 1h --late-after 0s",
     "add a/b c --every 1d --grace 1h",
     "daemon --max-load=-1",
     "daemon --poll 0s",
@@ -888,17 +890,18 @@ test "show prints a chore's settings, and the output of a run that failed" {
     _ = chores("add backup 'rsync -a src dest' --every 1w --grace 0s --timeout 90m --check power")
     wait(1m + 2500ms)
     expect chores("show backup") == """
-      command    rsync -a src dest
-      every      7d
-      grace      0s
-      timeout    1h 30m
-      check      power
-      succeeded  never
-      due        1m 2s ago
-      state      will retry in 3m 59s, as its last run exited with 11 (1m ago): disk full
-      failures   1 in a row; the last exited with 11
-      output     copying
-      output     disk full
+      command     rsync -a src dest
+      every       7d
+      grace       0s
+      late after  7d
+      timeout     1h 30m
+      check       power
+      succeeded   never
+      due         1m 2s ago
+      state       will retry in 3m 59s, as its last run exited with 11 (1m ago): disk full
+      failures    1 in a row; the last exited with 11
+      output      copying
+      output      disk full
 
       """
     expect_refusal("show other", "there's no chore named other")
@@ -947,13 +950,13 @@ fn run_as_stranger(arguments: Str) -> CommandResult {
 }
 
 test "another user can't change a chore, or tell whether it exists" {
-  request = each("status", "show a", "remove a", "replace a evil --every 1d --grace 6h")
+  request = each("status", "late", "show a", "remove a", "replace a evil --every 1d --grace 6h")
   on_laptop(() => {
     _ = start_daemon()
     without_chore = run_as_stranger(request)
     add("a")
     expect run_as_stranger(request) == without_chore
-    expect chores("show a").starts_with("command    a\n")
+    expect chores("show a").starts_with("command     a\n")
   })
 }
 
@@ -1002,5 +1005,40 @@ test "the daemon starts just if no other user can get at the saved chores" {
     is_exposed = can_swap_file or (can_enter and can_open_file)
     daemon = start_command("daemon")
     expect daemon.wait_for_exit(1s) == if is_exposed { 1 } else { none }
+  })
+}
+
+// Returns what `late` prints, which has to be something.
+fn late_lines() -> Text {
+  result = run_command("late")
+  expect result.stderr == "" and result.exit_code == 3
+  result.stdout
+}
+
+test "a chore is late once it's overdue by its grace and its period, or by its --late-after" {
+  on_laptop(() => {
+    for name in ["usual", "strict"] { script(name, takes: 1h) }
+    _ = start_daemon()
+    expect chores("late") == ""
+    add("usual")
+    add("strict", "--late-after 2h")
+    move_clock(2h - 1s)
+    expect chores("late") == ""
+    move_clock(1s)
+    expect late_lines()
+      == "strict is 2h overdue: waiting up to 3h 59m more for low load: 2.50 is above 1.00\n"
+
+    // Being late doesn't change when it runs.
+    expect started() == ""
+    move_clock(28h - 1s)
+    expect not late_lines().contains("usual is")
+    move_clock(1s)
+    expect late_lines() == """
+      usual is 1d 6h overdue: running for 1s
+      strict is 1d 6h overdue: waiting for usual to finish
+
+      """
+    expect chores("show usual").contains("\ngrace       6h\nlate after  1d 6h\n")
+    expect chores("show strict").contains("\nlate after  2h\n")
   })
 }
