@@ -48,6 +48,11 @@ pub type Chore {
   pub readonly last_success: Moment? = none,
   pub readonly failures: Failures? = none,
   pub readonly last_start: Moment? = none,
+  // A crash leaves no time to save anything, so a run is marked when it starts, and the next daemon
+  // counts the marks that it finds.
+  pub readonly is_mid_run: Bool = false,
+  // The runs that shutdowns and crashes have cut short since the last success.
+  pub readonly runs_cut_short: Size = 0,
 }
 
 pub Chore is Json
@@ -159,6 +164,8 @@ fn retry_delay(failure_count: Int) -> Duration {
 // A start changes the chore's place in line, and not its age, its grace or its rest.
 pub spec fn is_after_start(was: Chore, chore: Chore, now: Moment) -> Bool {
   chore.last_start == now
+    and chore.is_mid_run
+    and chore.runs_cut_short == was.runs_cut_short
     and chore.definition == was.definition
     and chore.added == was.added
     and chore.last_success == was.last_success
@@ -169,6 +176,20 @@ pub fn Chore.record_start(edit self, now: Moment) {
   claim is_after_start(old self, self, now)
 
   @last_start = now
+  @is_mid_run = true
+}
+
+// A run that had started and never ended is counted, once, and nothing else changes.
+pub spec fn is_after_restart(was: Chore, chore: Chore) -> Bool {
+  chore.runs_cut_short == was.runs_cut_short + (if was.is_mid_run { 1 } else { 0 })
+    and chore == Chore { ..was, is_mid_run: false, runs_cut_short: chore.runs_cut_short }
+}
+
+pub fn Chore.record_restart(edit self) {
+  claim is_after_restart(old self, self)
+
+  if @is_mid_run { @runs_cut_short += 1 }
+  @is_mid_run = false
 }
 
 // Only a successful run resets the chore's age. Any other ending begins a rest.
@@ -176,10 +197,12 @@ pub spec fn is_after_run(was: Chore, chore: Chore, outcome: Outcome) -> Bool {
   chore.added == was.added
     and chore.definition == was.definition
     and chore.last_start == was.last_start
+    and not chore.is_mid_run
     and if outcome.ending == :exited(0) {
-      chore.last_success == outcome.at and chore.failures is none
+      chore.last_success == outcome.at and chore.failures is none and chore.runs_cut_short == 0
     } else {
       chore.last_success == was.last_success
+        and chore.runs_cut_short == was.runs_cut_short
         and chore.failures is some(failures)
         and failures.latest == outcome
         and failures.count == (was.failures?.count else 0) + 1
@@ -189,21 +212,21 @@ pub spec fn is_after_run(was: Chore, chore: Chore, outcome: Outcome) -> Bool {
 pub fn Chore.record_run(edit self, take outcome: Outcome) {
   claim is_after_run(old self, self, outcome)
 
+  @is_mid_run = false
   if outcome.is_success() {
     @last_success = outcome.at
     @failures = none
+    @runs_cut_short = 0
   } else {
     count = (@failures?.count else 0) + 1
     @failures = Failures { count, latest: outcome }
   }
 }
 
-// The chore keeps its age and its last start. Its failures are forgotten, since the change may be
-// what mends them.
+// The chore's failures are forgotten, since the change may be what mends them. It keeps all the
+// rest, such as its age and its last start.
 pub fn Chore.redefine(edit self, take definition: Definition) {
-  claim @added == old @added and @last_success == old @last_success
-  claim @last_start == old @last_start
-  claim @definition == definition and @failures is none
+  claim self == Chore { ..old self, definition, failures: none }
 
   @definition = definition
   @failures = none
@@ -215,6 +238,8 @@ pub spec fn is_rewound(was: Chore, chore: Chore, now: Moment) -> Bool {
     and chore.added == min(was.added, now)
     and chore.last_success == was.last_success.map(at => min(at, now))
     and chore.last_start == was.last_start.map(at => min(at, now))
+    and chore.is_mid_run == was.is_mid_run
+    and chore.runs_cut_short == was.runs_cut_short
     and chore.failures?.count == was.failures?.count
     and chore.failures?.latest.at == was.failures.map(failures => min(failures.latest.at, now))
 }

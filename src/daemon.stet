@@ -47,7 +47,7 @@ type Daemon {
     @is_disk_slow == old @is_disk_slow or Schedule.advance called
   }
 
-// Serves until the task is canceled. A run that's cut short by that isn't recorded, even if it then
+// Serves until the task is canceled. A run that's cut short by that has no result, even if it then
 // exits with 0, so it's still due at the next start.
 pub fn run(socket: Path, file: Path, options: Options) {
   start = clocks.read()
@@ -61,6 +61,7 @@ pub fn run(socket: Path, file: Path, options: Options) {
     awake_since: start.steady,
   }
 
+  daemon.schedule.record_restart()
   var server = Server.listen(socket)
   while not tasks.is_canceled() {
     daemon.work()

@@ -106,7 +106,9 @@ pub fn late(schedule: Schedule, conditions: Conditions) -> Text {
     chore = schedule.chores[name]
     if not chore.is_late(conditions.now) { continue }
     overdue = roughly(chore.overdue(conditions.now))
-    rows.push(["{name} is {overdue} overdue: {state(schedule, name, chore, conditions)}"])
+    var line = "{name} is {overdue} overdue: {state(schedule, name, chore, conditions)}"
+    if chore.runs_cut_short > 0 { line.add("; runs cut short: {chore.runs_cut_short}") }
+    rows.push([line])
   }
 
   // A table of one column replaces control characters just as that of `status` does.

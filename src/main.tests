@@ -494,13 +494,7 @@ test "while a chore is ready, no other starts twice ahead of it" (
       // Commands start on the half minute. A crash between saving a start and making it is left
       // out, since the next daemon can't tell that from a crash just after.
       wait(15s)
-      match session.ends_by {
-        :shutdown => daemon.signal(:term)
-        :crash => daemon.signal(:kill)
-        :power_cut => power_loss()
-      }
-
-      expect daemon.wait_for_exit(1s) is not none
+      stop(daemon, session.ends_by)
     }
 
     // With no grace, a chore stays ready until it starts or its check fails.
@@ -1040,5 +1034,63 @@ test "a chore is late once it's overdue by its grace and its period, or by its -
       """
     expect chores("show usual").contains("\ngrace       6h\nlate after  1d 6h\n")
     expect chores("show strict").contains("\nlate after  2h\n")
+  })
+}
+
+fn stop(daemon: HostProcess, how: Stop) {
+  match how {
+    :shutdown => daemon.signal(:term)
+    :crash => daemon.signal(:kill)
+    :power_cut => power_loss()
+  }
+
+  expect daemon.wait_for_exit(1s) is not none
+}
+
+test "runs that are cut short are counted once each, until one succeeds" {
+  how = each(Stop.all)
+  on_laptop(() => {
+    script("backup", takes: 3s)
+    var daemon = start_with([saved_chore("backup", 48h)])
+    expect late_lines() == "backup is 2d overdue: running for 0s\n"
+    for count in 1..=2 {
+      stop(daemon, how)
+      script("backup", exit_code: 1, takes: 3s)
+      daemon = start_daemon()
+      expect late_lines().ends_with(": running for 0s; runs cut short: {count}\n")
+    }
+
+    // A failure, a restart between runs and a replacement all leave the count as it is.
+    wait(3s)
+    stop(daemon, how)
+    _ = start_daemon()
+    expect late_lines().ends_with(" ago); runs cut short: 2\n")
+    script("mended", takes: 3s)
+    _ = chores("replace backup mended --every 1d --grace 0s")
+    expect late_lines().ends_with(": running for 0s; runs cut short: 2\n")
+
+    wait(4s)
+    expect chores("late") == ""
+    move_clock(72h)
+    expect late_lines().starts_with("backup is 2d overdue: ") and not late_lines().contains("cut")
+  })
+}
+
+test "a run that's called off wasn't cut short, and nor was a check" {
+  is_called_off = each(false, true)
+  on_laptop(() => {
+    for line in ["power", "backup"] { script(line, takes: 2s) }
+    daemon = start_with([saved_chore("backup", 48h, checks: `"power"`)])
+    if is_called_off {
+      set_disk_fault(:stalled("/home/ann/.local/state/chores"))
+      wait(2s)
+    }
+
+    daemon.signal(:term)
+    wait(1s)
+    set_disk_fault(:ok)
+    expect daemon.wait_for_exit(1s) == 0 and started() == "power"
+    _ = start_daemon()
+    expect late_lines() == "backup is 2d overdue: running the check `power`\n"
   })
 }

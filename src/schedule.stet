@@ -1,7 +1,8 @@
 // Decides which command starts next, and why each of the other chores has to wait. It uses no
 // ports.
 import ./chore {
-  Chore, Definition, Outcome, Place, ShellLine, is_after_run, is_after_start, is_rewound,
+  Chore, Definition, Outcome, Place, ShellLine, is_after_restart, is_after_run, is_after_start,
+  is_rewound,
 }
 import ./load { Load }
 
@@ -96,7 +97,7 @@ pub type Schedule {
   }
 
   // No chore is gained, lost or changed, except by the methods that say exactly how.
-  claim every method except [add, replace, remove, advance, finish, rewind] {
+  claim every method except [record_restart, add, replace, remove, advance, finish, rewind] {
     identical(@chores, old @chores)
   }
 
@@ -112,6 +113,16 @@ pub fn Schedule.new(take chores: Chores) -> Schedule {
   Schedule { chores }
 }
 
+// Counts the runs that the last daemon left unfinished.
+pub fn Schedule.record_restart(edit self) {
+  claim every name, _ in @chores { (old @chores).has(name) }
+  claim every name, was in old @chores {
+    @chores.get(name) is some(chore) and is_after_restart(was, chore)
+  }
+
+  for _, edit chore in @chores { chore.record_restart() }
+}
+
 pub type Refusal = name_taken | no_such_chore | is_running
 
 pub fn Schedule.add(edit self, name: Name, take definition: Definition, now: Moment) {
@@ -125,6 +136,7 @@ pub fn Schedule.add(edit self, name: Name, take definition: Definition, now: Mom
       and chore.last_success is none
       and chore.last_start is none
       and chore.failures is none
+      and chore.runs_cut_short == 0
   }
 
   if @chores.has(name) { fail Refusal.name_taken }
@@ -149,6 +161,7 @@ pub fn Schedule.replace(edit self, name: Name, take definition: Definition) {
       and chore.added == was.added
       and chore.last_success == was.last_success
       and chore.last_start == was.last_start
+      and chore.runs_cut_short == was.runs_cut_short
   }
 
   // The old command's success would be taken for the new one's.
