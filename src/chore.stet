@@ -53,6 +53,8 @@ pub type Chore {
   pub readonly is_mid_run: Bool = false,
   // The runs that shutdowns and crashes have cut short since the last success.
   pub readonly runs_cut_short: Size = 0,
+  // When an alert that named it was last delivered, if one has been since the last success.
+  pub readonly last_alert: Moment? = none,
 }
 
 pub Chore is Json
@@ -165,6 +167,7 @@ fn retry_delay(failure_count: Int) -> Duration {
 pub spec fn is_after_start(was: Chore, chore: Chore, now: Moment) -> Bool {
   chore.last_start == now
     and chore.is_mid_run
+    and chore.last_alert == was.last_alert
     and chore.runs_cut_short == was.runs_cut_short
     and chore.definition == was.definition
     and chore.added == was.added
@@ -199,9 +202,13 @@ pub spec fn is_after_run(was: Chore, chore: Chore, outcome: Outcome) -> Bool {
     and chore.last_start == was.last_start
     and not chore.is_mid_run
     and if outcome.ending == :exited(0) {
-      chore.last_success == outcome.at and chore.failures is none and chore.runs_cut_short == 0
+      chore.last_success == outcome.at
+        and chore.failures is none
+        and chore.runs_cut_short == 0
+        and chore.last_alert is none
     } else {
       chore.last_success == was.last_success
+        and chore.last_alert == was.last_alert
         and chore.runs_cut_short == was.runs_cut_short
         and chore.failures is some(failures)
         and failures.latest == outcome
@@ -217,10 +224,22 @@ pub fn Chore.record_run(edit self, take outcome: Outcome) {
     @last_success = outcome.at
     @failures = none
     @runs_cut_short = 0
+    @last_alert = none
   } else {
     count = (@failures?.count else 0) + 1
     @failures = Failures { count, latest: outcome }
   }
+}
+
+// A delivery changes nothing else, such as the chore's age or its place in line.
+pub spec fn is_after_alert(was: Chore, chore: Chore, at: Moment) -> Bool {
+  chore == Chore { ..was, last_alert: at }
+}
+
+pub fn Chore.record_alert(edit self, at: Moment) {
+  claim is_after_alert(old self, self, at)
+
+  @last_alert = at
 }
 
 // The chore's failures are forgotten, since the change may be what mends them. It keeps all the
@@ -238,6 +257,7 @@ pub spec fn is_rewound(was: Chore, chore: Chore, now: Moment) -> Bool {
     and chore.added == min(was.added, now)
     and chore.last_success == was.last_success.map(at => min(at, now))
     and chore.last_start == was.last_start.map(at => min(at, now))
+    and chore.last_alert == was.last_alert.map(at => min(at, now))
     and chore.is_mid_run == was.is_mid_run
     and chore.runs_cut_short == was.runs_cut_short
     and chore.failures?.count == was.failures?.count
@@ -255,6 +275,7 @@ pub fn Chore.rewind(edit self, now: Moment) -> Bool {
   var was_ahead = pull_back(edit @added, now)
   if edit @last_success is some(at) and pull_back(edit at, now) { was_ahead = true }
   if edit @last_start is some(at) and pull_back(edit at, now) { was_ahead = true }
+  if edit @last_alert is some(at) and pull_back(edit at, now) { was_ahead = true }
   if edit @failures is some(failures) and pull_back(edit failures.latest.at, now) {
     was_ahead = true
   }

@@ -132,6 +132,7 @@ pub fn details(schedule: Schedule, name: Name, conditions: Conditions) -> Text? 
   rows.push(["succeeded", last_success])
   rows.push(["due", due(chore, conditions.now)])
   rows.push(["state", state(schedule, name, chore, conditions)])
+  if chore.last_alert is some(at) { rows.push(["alerted", "{roughly(conditions.now - at)} ago"]) }
   if chore.failures is some(failures) {
     rows.push(["failures", "{failures.count} in a row; the last {ending(failures.latest.ending)}"])
     for line in failures.latest.output.lines() { rows.push(["output", line.replace("\t", " ")]) }

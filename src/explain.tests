@@ -60,3 +60,12 @@ test "each late chore has one line, the most overdue first" {
 
     """
 }
+
+test "a chore's last delivery is shown below its state" {
+  var broken = Chore.new(daily("false"), at(0s))
+  broken.record_run(ended(0s, :exited(1)))
+  broken.record_alert(at(40h))
+  schedule = Schedule.new(Map.of_pairs([("broken", broken)]))
+  shown = details(schedule, "broken", Conditions { now: at(43h), load: :low }) else ""
+  expect shown.contains("\nstate       ready to start\nalerted     3h ago\nfailures  ")
+}

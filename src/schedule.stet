@@ -1,8 +1,8 @@
 // Decides which command starts next, and why each of the other chores has to wait. It uses no
 // ports.
 import ./chore {
-  Chore, Definition, Outcome, Place, ShellLine, is_after_restart, is_after_run, is_after_start,
-  is_rewound,
+  Chore, Definition, Outcome, Place, ShellLine, is_after_alert, is_after_restart, is_after_run,
+  is_after_start, is_rewound,
 }
 import ./load { Load }
 
@@ -57,6 +57,8 @@ pub type Schedule {
   pub readonly passed: Set<ShellLine> = Set(),
   // These chores sit out the rest of the round, so that those behind them get a turn.
   pub readonly failed_checks: Map<Name, FailedCheck> = Map(),
+  // The chores that the running alert names, less any that have since succeeded or been removed.
+  pub readonly in_alert: Set<Name> = Set(),
 }
   // A pass isn't kept for a later attempt.
   claim @activity is :checking(_, _) | :between_checks(_) or @passed.is_empty()
@@ -97,8 +99,20 @@ pub type Schedule {
   }
 
   // No chore is gained, lost or changed, except by the methods that say exactly how.
-  claim every method except [record_restart, add, replace, remove, advance, finish, rewind] {
-    identical(@chores, old @chores)
+  claim every method except [
+    record_restart,
+    add,
+    replace,
+    remove,
+    advance,
+    finish,
+    finish_alert,
+    rewind,
+  ] { identical(@chores, old @chores) }
+
+  // No chore joins or leaves an alert, except by the methods that say exactly when.
+  claim every method except [begin_alert, finish_alert, finish, remove] {
+    identical(@in_alert, old @in_alert)
   }
 
 // Every entry but this one is as it was, and no other has appeared.
@@ -108,7 +122,7 @@ spec fn differ_only_at<T: Equal>(name: Name, was: Map<Name, T>, now: Map<Name, T
 
 pub fn Schedule.new(take chores: Chores) -> Schedule {
   claim identical(result.chores, chores)
-  claim result.activity is :idle and result.failed_checks.is_empty()
+  claim result.activity is :idle and result.failed_checks.is_empty() and result.in_alert.is_empty()
 
   Schedule { chores }
 }
@@ -137,6 +151,7 @@ pub fn Schedule.add(edit self, name: Name, take definition: Definition, now: Mom
       and chore.last_start is none
       and chore.failures is none
       and chore.runs_cut_short == 0
+      and chore.last_alert is none
   }
 
   if @chores.has(name) { fail Refusal.name_taken }
@@ -162,6 +177,7 @@ pub fn Schedule.replace(edit self, name: Name, take definition: Definition) {
       and chore.last_success == was.last_success
       and chore.last_start == was.last_start
       and chore.runs_cut_short == was.runs_cut_short
+      and chore.last_alert == was.last_alert
   }
 
   // The old command's success would be taken for the new one's.
@@ -178,12 +194,20 @@ pub fn Schedule.remove(edit self, name: Name) {
   claim differ_only_at(name, old @failed_checks, @failed_checks)
   claim if attempted(old @activity) != name { @activity == old @activity }
 
+  // A running alert can't silence a new chore of the same name.
+  claim if succeeds {
+    every other: Name {
+      @in_alert.has(other) == ((old @in_alert).has(other) and other != name)
+    }
+  }
+
   // A command that's being stopped still keeps the next one from starting.
   claim has_command(@activity) == has_command(old @activity)
 
   if not @chores.has(name) { fail Refusal.no_such_chore }
   @abandon(name)
   @chores.retain((other, _) => other != name)
+  _ = @in_alert.swap_remove(name)
 }
 
 // Gives up any attempt to run this chore, and forgets what its checks said.
@@ -392,6 +416,13 @@ pub fn Schedule.finish(edit self, take outcome: Outcome) {
     else => identical(@failed_checks, old @failed_checks)
   }
 
+  // A success takes its chore out of a running alert, which is old news by then.
+  claim every name: Name {
+    has_succeeded =
+      old @activity is :running(active, _) and active == name and outcome.ending == :exited(0)
+    @in_alert.has(name) == ((old @in_alert).has(name) and not has_succeeded)
+  }
+
   match copy @activity {
     :checking(name, check) if outcome.is_success() => {
       @activity = :between_checks(name)
@@ -403,6 +434,7 @@ pub fn Schedule.finish(edit self, take outcome: Outcome) {
     }
     :running(name, _) => {
       edit chore = @chores.get(name) else panic("a running chore is in the schedule")
+      if outcome.is_success() { _ = @in_alert.swap_remove(name) }
       chore.record_run(outcome)
       @activity = :idle
       @begin_round()
@@ -444,6 +476,34 @@ pub fn Schedule.wake(edit self) {
     :between_checks(_) => @end_attempt(:idle)
     :idle | :running(_, _) | :stopping => {}
   }
+}
+
+// Notes which chores an alert names. Its outcome has to be passed to `finish_alert`.
+pub fn Schedule.begin_alert(edit self, take names: Set<Name>) {
+  claim identical(@in_alert, names)
+
+  @in_alert = names
+}
+
+pub fn Schedule.finish_alert(edit self, outcome: Outcome) {
+  // A delivery is recorded for just the chores that it named, and only if it exited with 0.
+  claim every name, _ in @chores { (old @chores).has(name) }
+  claim every name, was in old @chores {
+    @chores.get(name) is some(chore)
+      and if outcome.ending == :exited(0) and (old @in_alert).has(name) {
+        is_after_alert(was, chore, outcome.at)
+      } else {
+        chore == was
+      }
+  }
+
+  claim @in_alert.is_empty()
+
+  for name, edit chore in @chores {
+    if outcome.is_success() and @in_alert.has(name) { chore.record_alert(outcome.at) }
+  }
+
+  @in_alert.clear()
 }
 
 // Mends the dates that are in the future, and returns whether there were any.

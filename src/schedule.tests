@@ -260,3 +260,38 @@ test "the chores that run, and their order, match a plain model" (steps: List<St
     expect started.words().filter(word => word != "power").join(" ") == expected.join(" ")
   }
 }
+
+fn Schedule.alerted(self) -> Text {
+  @chores.keys().filter(name => @chores[name].last_alert is not none).join(" ")
+}
+
+test "an alert is remembered by the chores that it named, if it exits with 0" {
+  var schedule = schedule_of([("a", due_at(0s)), ("b", due_at(0s)), ("c", due_at(0s))])
+  schedule.begin_alert(Set.of(["b"]))
+  schedule.finish_alert(ended(1h, each(:exited(1), :killed(9), :timed_out, :not_started("no sh"))))
+  expect schedule.alerted() == ""
+  schedule.begin_alert(Set.of(["a", "c"]))
+  schedule.finish_alert(ended(2h, :exited(0)))
+  expect schedule.alerted() == "a c" and schedule.chores["a"].last_alert == at(2h)
+}
+
+test "a success or a removal wipes a delivery, even while its alert runs, and nothing else does" {
+  is_delivered_first = each(false, true)
+  names: List<Name> = ["good", "broken", "replaced", "removed"]
+  var schedule = schedule_of(names.map(name => (copy name, due_at(0s))))
+  schedule.begin_alert(Set.of(names))
+  if is_delivered_first { schedule.finish_alert(ended(1h, :exited(0))) }
+  _ = schedule.play(quiet(1h), failing: ["broken", "replaced", "removed"])
+  schedule.replace("replaced", daily("new"))
+  schedule.remove("removed")
+  schedule.add("removed", daily("new"), at(1h))
+  if not is_delivered_first { schedule.finish_alert(ended(1h, :exited(0))) }
+  expect schedule.alerted() == "broken replaced"
+}
+
+test "a delivery that's dated in the future is pulled back" {
+  var schedule = schedule_of([("a", due_at(0s))])
+  schedule.begin_alert(Set.of(["a"]))
+  schedule.finish_alert(ended(1000h, :exited(0)))
+  expect schedule.rewind(at(1h)) and schedule.chores["a"].last_alert == at(1h)
+}
