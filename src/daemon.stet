@@ -2,6 +2,7 @@
 import io
 import system
 import tasks
+import ./alerts
 import ./chore { Definition, Outcome, is_rewound }
 import ./clocks
 import ./control { Server }
@@ -9,7 +10,7 @@ import ./explain
 import ./load
 import ./protocol { Reply, Request }
 import ./schedule { Conditions, Name, Refusal, Schedule }
-import ./shell { Shell }
+import ./shell { Notifier, Shell }
 import ./store
 
 const load_file: Path = "/proc/loadavg"
@@ -18,7 +19,13 @@ const load_file: Path = "/proc/loadavg"
 // means that the daemon itself was paused, as by Ctrl-Z, which stops neither clock.
 const max_gap_in_checks = 1m
 
-pub data Options { home: Path, max_load: load.Average, poll: Duration, settle: Duration }
+pub data Options {
+  home: Path,
+  max_load: load.Average,
+  poll: Duration,
+  settle: Duration,
+  alerts: alerts.Policy?,
+}
 
 type Daemon {
   options: Options,
@@ -35,6 +42,11 @@ type Daemon {
   // The last start took so long to save that its run was called off. The next is saved once its
   // command has begun, or a disk that stays slow would call off every run.
   is_disk_slow: Bool = false,
+  notifier: Notifier,
+  times_late: alerts.TimesLate = Map(),
+  // The daemon looks for chores that are owed an alert by this time, at the latest.
+  next_look: MonotonicTime,
+  no_alert_before: MonotonicTime,
 }
   // The next round is never set for more than one interval from now.
   claim every method {
@@ -59,6 +71,9 @@ pub fn run(socket: Path, file: Path, options: Options) {
     next_round: start.steady,
     last_reading: start,
     awake_since: start.steady,
+    notifier: Notifier.new(options.home),
+    next_look: start.steady + options.poll,
+    no_alert_before: start.steady,
   }
 
   daemon.schedule.record_restart()
@@ -70,13 +85,32 @@ pub fn run(socket: Path, file: Path, options: Options) {
       daemon.follow_schedule()
     }
 
-    tasks.limit_waits(daemon.next_round - Clock.monotonic(), () => {
-      tasks.cancel_when_with(edit server, () => daemon.shell.wait(), (edit lent) => lent.wait())
+    daemon.collect_alert()
+    daemon.alert_if_owed()
+    tasks.limit_waits(daemon.time_to_wait(Clock.monotonic()), () => {
+      tasks.cancel_when_with(edit server, () => daemon.wait(), (edit lent) => lent.wait())
     })
   }
 
+  daemon.collect_alert()
   if daemon.needs_save { daemon.save() }
-  daemon.shell.shut_down()
+  daemon.shut_down()
+}
+
+fn Daemon.time_to_wait(self, now: MonotonicTime) -> Duration {
+  if @options.alerts is none { return @next_round - now }
+  wake = min(@next_round, @next_look)
+  (if @no_alert_before > now { min(wake, @no_alert_before) } else { wake }) - now
+}
+
+// Waits until a command or an alert has ended.
+fn Daemon.wait(edit self) {
+  tasks.cancel_when_with(edit @notifier, () => @shell.wait(), (edit lent) => lent.wait())
+}
+
+// Neither side can be canceled, so both are stopped at once, and this waits for both.
+fn Daemon.shut_down(edit self) {
+  tasks.cancel_when_with(edit @notifier, () => @shell.shut_down(), (edit lent) => lent.shut_down())
 }
 
 fn Daemon.work(edit self) {
@@ -88,6 +122,12 @@ fn Daemon.work(edit self) {
   }
 
   if @shell.take_outcome() is some(outcome) { @finish(outcome) }
+
+  // A round lets the blocked chores go, so this is the last chance to name them all together.
+  if Clock.monotonic() >= @next_round and not @schedule.failed_checks.is_empty() {
+    @alert_if_owed()
+  }
+
   @begin_round_if_due(Clock.monotonic())
   @follow_schedule()
 }
@@ -234,6 +274,29 @@ fn Daemon.finish(edit self, outcome: Outcome) {
   }
 }
 
+fn Daemon.alert_if_owed(edit self) {
+  policy = @options.alerts else return
+  now = Clock.monotonic()
+
+  // A check that's under way may be about to give the alert another chore to name.
+  if @schedule.activity is :checking(_, _) | :between_checks(_) and now < @next_look { return }
+  @next_look = now + @options.poll
+  if @notifier.is_busy() or now < @no_alert_before or is_told_to_stop() { return }
+  conditions = @observe()
+  if not @has_settled() { return }
+  names = alerts.owed(@schedule, @times_late, policy, conditions.now)
+  if names.is_empty() { return }
+  @notifier.start(policy.command, explain.late_lines(@schedule, names, conditions))
+  @schedule.begin_alert(names)
+}
+
+fn Daemon.collect_alert(edit self) {
+  outcome = @notifier.take_outcome() else return
+  @schedule.finish_alert(outcome)
+  Log.line("the alert {system.unquoted_line(explain.ending(outcome.ending))}")
+  if outcome.is_success() { @save() } else { @no_alert_before = Clock.monotonic() + @options.poll }
+}
+
 // If this fails, the daemon carries on from memory and tries again in each round.
 fn Daemon.save(edit self) {
   claim before store.save(file, chores) {
@@ -283,10 +346,15 @@ fn Daemon.observe(edit self) -> Conditions {
   is_checking = @schedule.activity is :checking(_, _) | :between_checks(_)
   if is_checking and reading.steady - @last_reading.steady > max_gap_in_checks { @schedule.wake() }
   if @schedule.rewind(reading.wall) { @needs_save = true }
+  if @options.alerts is not none {
+    @times_late = alerts.count_times_late(@times_late, @schedule.chores, @last_reading, reading)
+  }
+
   @last_reading = reading
-  has_settled = reading.steady - @awake_since >= @options.settle
-  Conditions { now: reading.wall, load: read_load(@options.max_load, has_settled) }
+  Conditions { now: reading.wall, load: read_load(@options.max_load, @has_settled()) }
 }
+
+fn Daemon.has_settled(self) -> Bool { @last_reading.steady - @awake_since >= @options.settle }
 
 fn read_load(limit: load.Average, has_settled: Bool) -> load.Load {
   claim before io.read_text(path) { path == load_file }

@@ -99,12 +99,18 @@ pub fn status(schedule: Schedule, conditions: Conditions) -> Text {
   unicode.format_table(rows, [])
 }
 
-// Returns a line for each late chore, in the order of `status`.
+// Returns a line for each late chore.
 pub fn late(schedule: Schedule, conditions: Conditions) -> Text {
+  names = schedule.chores.keys().filter(name => schedule.chores[name].is_late(conditions.now))
+  late_lines(schedule, Set.of(names), conditions)
+}
+
+// Returns a line for each of these late chores, in the order of `status`.
+pub fn late_lines(schedule: Schedule, names: Set<Name>, conditions: Conditions) -> Text {
   var rows = List<List<Text>>()
   for name in most_overdue_first(schedule, conditions.now) {
+    if not names.has(name) { continue }
     chore = schedule.chores[name]
-    if not chore.is_late(conditions.now) { continue }
     overdue = roughly(chore.overdue(conditions.now))
     var line = "{name} is {overdue} overdue: {state(schedule, name, chore, conditions)}"
     if chore.runs_cut_short > 0 { line.add("; runs cut short: {chore.runs_cut_short}") }

@@ -10,6 +10,7 @@ import settings
 import sockets
 import system
 import unix { Process }
+import ./alerts
 import ./chore { Definition, ShellLine }
 import ./clocks
 import ./control
@@ -27,8 +28,9 @@ claim before shell.Shell.start(_, launch) inside daemon.Daemon.follow_schedule {
     and shell.Shell.start never called
 }
 
-// The one other process is the `cat` that `discard_rest` starts, whose own claim pins it.
-claim never uses Exec.spawn except [shell.Shell.start, shell.discard_rest]
+// The only other processes are an alert and the `cat` that `discard_rest` starts, whose own claims
+// pin them.
+claim never uses Exec.spawn except [shell.Shell.start, shell.Notifier.start, shell.discard_rest]
 
 // Each choice is made on conditions that were read just for it.
 claim before schedule.Schedule.advance(_, conditions) inside daemon.Daemon.follow_schedule {
@@ -141,12 +143,20 @@ type Poll = Duration where it > 0s, "has to be above 0s"
 
 data DaemonOptions {
   max_load: MaxLoad = 1,  // the highest one-minute load average that counts as low
-  poll: Poll = 30s,       // how often to look at the load, and to repeat checks that failed
-  settle: Delay = 2m,     // how long after starting or waking the load can first count as low
+  poll: Poll = 30s,  // how often to look at the load, and to repeat checks that failed
+  settle: Delay = 2m,  // how long after starting or waking the load can first count as low
+  alert: ShellLine?,  // a shell command that's given the lines of late chores that need attention
+  patience: Span = 1h,  // how much time awake a late chore gets to catch up before an alert
+  remind: Span = 24h,  // how long after an alert its chores can be named again
 }
 
 DaemonOptions is cli.Cli {
-  max_load as "--max-load LOAD", poll as "--poll DURATION", settle as "--settle DURATION"
+  max_load as "--max-load LOAD"
+  poll as "--poll DURATION"
+  settle as "--settle DURATION"
+  alert as "--alert COMMAND"
+  patience as "--patience DURATION"
+  remind as "--remind DURATION"
 }
 
 // A Definition's times are read as plain seconds, so these repeat its rules for times such as 1d.
@@ -245,6 +255,9 @@ fn serve(folder: Path, options: DaemonOptions) -> u8 {
     max_load: options.max_load,
     poll: options.poll,
     settle: options.settle,
+    alerts: options.alert.map(command => {
+      alerts.Policy { command, patience: options.patience, remind: options.remind }
+    }),
   }
 
   _ = sockets.until_signal([:term, :int, :hup], shell.stop_grace * 3, () => {

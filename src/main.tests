@@ -93,6 +93,9 @@ test "a mistake in the command line exits with 2" {
     "add a/b c --every 1d --grace 1h",
     "daemon --max-load=-1",
     "daemon --poll 0s",
+    "daemon --alert ' '",
+    "daemon --patience 999ms",
+    "daemon --remind 0s",
   )
   on_laptop(() => { expect run_command(arguments).exit_code == 2 })
 }
@@ -1092,5 +1095,114 @@ test "a run that's called off wasn't cut short, and nor was a check" {
     expect daemon.wait_for_exit(1s) == 0 and started() == "power"
     _ = start_daemon()
     expect late_lines() == "backup is 2d overdue: running the check `power`\n"
+  })
+}
+
+// Says what the shell line `alert` does from now on.
+fn script_alert(exit_code: Int = 0, takes: Duration = 0s) {
+  Exec.register("/bin/sh", Script { code: exit_code, steps: [:read_to_end, :sleep(takes)] }, [
+    "alert",
+  ])
+}
+
+// Lists the input of each alert that has been started so far.
+fn alerts_sent() -> List<Text> {
+  var inputs = List<Text>()
+  for index, words in Exec.calls {
+    if words[3] == "alert" { inputs.push(Exec.stdin_of(index)) }
+  }
+
+  inputs
+}
+
+fn start_alerting(options: Str = "") -> HostProcess {
+  start_daemon("--poll 100ms --settle 0s --alert alert {options}")
+}
+
+// Saves two chores whose check fails. Only `backup` is late.
+fn save_blocked_chores() {
+  script("false", exit_code: 1, takes: 0s)
+  script_alert()
+  save_chores([
+    saved_chore("backup", 72h, checks: `"false"`),
+    saved_chore("docs", 5h, checks: `"false"`),
+  ])
+}
+
+const blocked_line = "backup is 3d overdue: blocked, as the check `false` exited with 1 (0s ago)\n"
+
+test "a late chore that's blocked gets one alert, which a restart doesn't repeat" {
+  how = each(Stop.all)
+  on_laptop(() => {
+    save_blocked_chores()
+    daemon = start_alerting()
+    expect late_lines().starts_with("backup is 3d overdue: ") and late_lines().count("\n") == 1
+    wait(3500ms)
+    stop(daemon, how)
+    _ = start_alerting()
+    expect alerts_sent() == [blocked_line]
+    expect chores("show backup").contains("\nlate after  1d\n")
+    expect chores("show backup").ends_with("\nalerted     5s ago\n")
+    expect not chores("show docs").contains("alerted")
+  })
+}
+
+test "a reminder comes once --remind has passed" {
+  on_laptop(() => {
+    save_blocked_chores()
+    _ = start_alerting("--remind 2s")
+    wait(1s)
+    expect alerts_sent() == [blocked_line]
+    wait(400ms)
+    expect alerts_sent() == [blocked_line, blocked_line]
+  })
+}
+
+test "chores that catch up after a holiday are late, but get no alert" {
+  on_laptop(() => {
+    script("backup", takes: 2s)
+    script("tidy", takes: 0s)
+    save_chores([saved_chore("backup", 24h * 14), saved_chore("tidy", 24h * 13)])
+    _ = start_alerting()
+    expect late_lines() == """
+      backup is 14d overdue: running for 0s
+      tidy is 13d overdue: waiting for backup to finish
+
+      """
+    wait(3s)
+    expect started() == "backup tidy" and chores("late") == ""
+  })
+}
+
+test "one alert names a chore that hangs and one that's behind it, once patience runs out" {
+  on_laptop(() => {
+    script("sync", takes: 60s)
+    script_alert()
+    save_chores([saved_chore("tidy", 24h * 4), saved_chore("sync", 24h * 5)])
+    _ = start_alerting("--patience 2s")
+    wait(900ms)
+    expect alerts_sent() == []
+    wait(400ms)
+    expect alerts_sent()
+      == ["sync is 5d overdue: running for 2s\ntidy is 4d overdue: waiting for sync to finish\n"]
+    expect Exec.signals == []
+  })
+}
+
+test "an alert that fails is logged, and tried again after each interval until it's delivered" {
+  on_laptop(() => {
+    save_blocked_chores()
+    script_alert(exit_code: 1)
+    daemon = start_alerting()
+    wait(1s)
+    expect daemon.stderr().contains("the alert exited with 1")
+    expect not chores("show backup").contains("alerted") and 10 <= alerts_sent().size <= 20
+
+    script_alert()
+    failed = alerts_sent().size
+    wait(1s)
+    expect alerts_sent()[failed..] == [blocked_line]
+    wait(3s)
+    expect alerts_sent().size == failed + 1 and chores("show backup").contains("alerted")
   })
 }

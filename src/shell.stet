@@ -1,4 +1,5 @@
-// Runs the owner's shell commands, one at a time, and keeps the end of what they print.
+// Runs the owner's chores and checks, one at a time, and keeps the end of what they print. An alert
+// runs beside them.
 import children { Children }
 import exec
 import net
@@ -18,6 +19,11 @@ const kept_output_bytes = 2048
 
 // How long a command's last words have to arrive, if a process that it left behind holds its pipe.
 const linger = 200ms
+
+const alert_timeout = 30s
+
+// An alert has little to clean up, and both the next one and a shutdown wait until it's gone.
+const alert_stop_grace = 1s
 
 const only_child = 0
 
@@ -192,3 +198,61 @@ fn discard_rest(pipe: net.Conn) {
     }
   })
 }
+
+// Runs one alert at a time. What it prints is discarded, so there's never anything to wait for but
+// its exit.
+pub type Notifier { home: Path, children: Children<Int> }
+
+pub fn Notifier.new(home: Path) -> Notifier { Notifier { home, children: Children<Int>.new(0) } }
+
+pub fn Notifier.is_busy(self) -> Bool { not @children.is_empty() }
+
+// A failure to start is reported by `take_outcome`, like any other ending.
+pub fn Notifier.start(edit self, line: Str, input: Str) {
+  // The input may hold what a chore printed, so it's no part of the command.
+  claim before exec.start(command, _) { command == exec.any_program("/bin/sh", ["-c", "--", line]) }
+  claim exec.start.calls.size == 1
+  claim never uses Exec.spawn except [exec.start]
+
+  options = exec.Start {
+    input: :pipe,
+    input_permit: exec.any_input(),
+    folder: @home,
+    group: :tree_until_exit,
+  }
+
+  started = exec.start(exec.any_program("/bin/sh", ["-c", "--", line]), options)
+  stop = exec.StopOptions { grace: alert_stop_grace }
+  if not @children.add(only_child, started, alert_timeout, stop) {
+    panic("an alert is already running")
+  }
+
+  _ = @children.send(only_child, input)  // It's only refused if the alert couldn't start.
+  @children.close(only_child)
+
+  // Input is only written during a wait, and the daemon may have a slow save to make first.
+  tasks.limit_waits(0s, () => @children.wait())
+}
+
+// Waits until there's an ending for `take_outcome`. Canceling it loses nothing.
+pub fn Notifier.wait(edit self) { @children.wait() }
+
+// Returns how the alert ended, once it has.
+pub fn Notifier.take_outcome(edit self) -> Outcome? {
+  // It's a success just if the process exited with 0, and wasn't out of time.
+  claim if result is some(outcome) {
+    last Children<Int>.next returned some(:exited(_, run))
+      and (outcome.ending == :exited(0)) == (run.status is :exited(0))
+      and last Clock.now returned now
+      and outcome.at == now
+  } else {
+    last Children<Int>.next returned none
+  }
+
+  event = try @children.next()
+  :exited(_, run) = event else panic("an alert has no output, and is sent its input all at once")
+  Outcome { at: Clock.now(), ending: ending(run.status) }
+}
+
+// Stops any alert, and waits until it's gone.
+pub fn Notifier.shut_down(edit self) { tasks.uncanceled(forever, () => @children.stop_all()) }
