@@ -311,7 +311,7 @@ test "a run that's cut short is done again at the next start" {
   })
 }
 
-// Returns a chore with no grace that has never succeeded, as chores.json holds it. Its command is
+// Returns a chore that has never succeeded, as chores.json holds it. Its command is
 // its name, and `more` has any other fields.
 fn saved_chore(
   name: Str,
@@ -319,11 +319,13 @@ fn saved_chore(
   period: Duration = 24h,
   checks: Str = "",
   more: Str = "",
+  grace: Duration = 0s,
 ) -> Text {
   """
     "{name}": \{
       "definition": \{
-        "command": "{name}", "period": {period.seconds()}, "grace": 0, "checks": [{checks}]
+        "command": "{name}", "period": {period.seconds()}, "grace": {grace.seconds()},
+        "checks": [{checks}]
       },
       {more}
       "added": "{ago(overdue)}"
@@ -1204,5 +1206,185 @@ test "an alert that fails is logged, and tried again after each interval until i
     expect alerts_sent()[failed..] == [blocked_line]
     wait(3s)
     expect alerts_sent().size == failed + 1 and chores("show backup").contains("alerted")
+  })
+}
+
+test "a run that was cut short gets an alert at the next start, which its success wipes" {
+  how = each(Stop.all)
+  alert_takes = each(0s, 5s)
+  on_laptop(() => {
+    script("backup", takes: 3s)
+    script_alert(takes: alert_takes)
+    save_chores([saved_chore("backup", 48h)])
+    stop(start_alerting(), how)
+    expect alerts_sent() == []
+    _ = start_alerting()
+    wait(5s)
+    expect alerts_sent() == ["backup is 2d overdue: running for 0s; runs cut short: 1\n"]
+    expect chores("late") == "" and not chores("show backup").contains("alerted")
+  })
+}
+
+test "an alert that hangs holds nothing up, and is stopped after 30 seconds" {
+  ignores_signals = each(false, true)
+  on_laptop(() => {
+    save_blocked_chores()
+    Exec.register("/bin/sh", Script { steps: [:sleep(60s)], ignores_signals }, ["alert"])
+    script("tidy", takes: 0s)
+    daemon = start_alerting()
+    expect chores("add tidy tidy --every 1d --grace 0s") == "added tidy\n"
+    wait(500ms)
+    expect started().contains("tidy")
+
+    wait(28s)
+    expect alerts_sent().size == 1 and Exec.signals == []
+    wait(1s)
+    expect Exec.signals.has(:term) and alerts_sent().size == if ignores_signals { 1 } else { 2 }
+    wait(1s)
+    expect alerts_sent().size == 2 and daemon.stderr().contains("the alert ran out of time")
+    expect not chores("show backup").contains("alerted")
+  })
+}
+
+test "a shutdown stops an alert and a run together, and the alert is still owed" {
+  on_laptop(() => {
+    for line in ["sync", "alert"] {
+      Exec.register("/bin/sh", Script { steps: [:sleep(60s)], ignores_signals: true }, [line])
+    }
+
+    save_chores([saved_chore("sync", 48h)])
+    daemon = start_alerting("--patience 1s")
+    wait(1s)
+    daemon.signal(:term)
+    wait(100ms)
+    expect Exec.signals.count(signal => signal is :term) == 2
+    expect daemon.wait_for_exit(10s) == 0
+    _ = start_alerting()
+    expect started() == "sync alert sync alert"
+  })
+}
+
+test "if no save works, an alert still goes out once, with a chore's output only as its input" {
+  on_laptop(() => {
+    script("backup", exit_code: 1, takes: 0s, prints: "$(touch owned)\n")
+    script_alert()
+    save_chores([saved_chore("backup", 48h)])
+    set_disk_fault(:full)
+    daemon = start_alerting()
+    wait(3s)
+    expect alerts_sent() == [
+      "backup is 2d overdue: will retry in 4m 59s, as its last run exited with 1 (0s ago): $(touch owned)\n",
+    ]
+    expect Exec.calls == [["/bin/sh", "-c", "--", "backup"], ["/bin/sh", "-c", "--", "alert"]]
+
+    // The delivery is saved once the disk works.
+    set_disk_fault(:ok)
+    wait(1s)
+    stop(daemon, :power_cut)
+    _ = start_alerting()
+    expect alerts_sent().size == 1
+  })
+}
+
+test "an alert waits for the settling time, and a replacement keeps its delivery" {
+  on_laptop(() => {
+    script("false", exit_code: 1, takes: 0s)
+    script_alert()
+    save_chores([
+      saved_chore("a", 29h, checks: `"false"`, grace: 6h),
+      saved_chore("b", 31h, checks: `"false"`, grace: 6h),
+    ])
+    _ = start_daemon("--poll 100ms --settle 2s --alert alert")
+    expect late_lines().starts_with("b is 1d 7h overdue: ") and late_lines().count("\n") == 1
+    wait(900ms)
+    expect alerts_sent() == []
+    wait(400ms)
+    expect alerts_sent()
+      == ["b is 1d 7h overdue: blocked, as the check `false` exited with 1 (0s ago)\n"]
+
+    _ = chores("replace b true --every 1d --grace 6h --check false --late-after 1w")
+    expect chores("late") == "" and chores("show b").contains("\nlate after  7d\n")
+    expect chores("show b").contains("\nalerted  ")
+  })
+}
+
+test "a sleep pauses patience, counts toward a reminder, and is followed by the settling time" {
+  on_laptop(() => {
+    script("sync", takes: 1000h)
+    script_alert()
+    save_chores([saved_chore("sync", 48h)])
+    _ = start_daemon("--alert alert")
+    wait(40m)
+    sleep_for(8h)
+    wait(19m)
+    expect alerts_sent().size == 0
+    wait(1m + 30s)
+    expect alerts_sent().size == 1
+
+    sleep_for(24h)
+    wait(2m - 1s)
+    expect alerts_sent().size == 1
+    wait(1m + 2s)
+    expect alerts_sent().size == 2
+  })
+}
+
+test "chores that are blocked together are named together, whenever the alert can begin" {
+  settle = 5ms * each(0..30)
+  on_laptop(() => {
+    script("false", exit_code: 1, takes: 0s)
+    script_alert()
+    save_chores(["a", "b", "c"].map(name => saved_chore(name, 72h, checks: `"false"`)))
+    _ = start_daemon("--poll 100ms --settle {settle} --alert alert")
+    expect alerts_sent().map(input => input.count("blocked")) == [3]
+  })
+}
+
+test "an alert begins within an interval, on a busy machine and during a slow check" {
+  on_laptop(() => {
+    script("false", exit_code: 1, takes: 0s)
+    script("slow", takes: 25s)
+    script_alert()
+    save_chores([
+      saved_chore("backup", 72h, checks: `"false"`),
+      saved_chore("other", 1h, checks: `"slow"`),
+    ])
+    set_load(busy)
+    _ = start_daemon("--poll 900ms --settle 0s --alert alert")
+    expect started() == "false slow alert" and alerts_sent() == [blocked_line]
+  })
+}
+
+test "a chore that's only blocked for a moment at a time still gets its alert" {
+  on_laptop(() => {
+    script("slow", exit_code: 1, takes: 20s)
+    script("tick", takes: 0s)
+    script_alert()
+    save_chores([saved_chore("backup", 72h, checks: `"slow"`), saved_chore("tick", 1s, period: 1s)])
+    _ = start_daemon("--settle 0s --alert alert")
+    wait(20s)
+    expect alerts_sent() == [blocked_line.replace("false", "slow")]
+  })
+}
+
+test "a chore that's removed and added again isn't silenced by an alert about the old one" {
+  on_laptop(() => {
+    save_blocked_chores()
+    script_alert(takes: 5s)
+    _ = start_alerting()
+    _ = chores("remove backup")
+    _ = chores("add backup backup --every 1d --grace 0s --check false --late-after 1s")
+    wait(5s)
+    expect alerts_sent().size == 2 and alerts_sent()[1].starts_with("backup is ")
+  })
+}
+
+test "with no --alert, none is sent" {
+  on_laptop(() => {
+    save_blocked_chores()
+    _ = start_daemon("--patience 1s")
+    wait(5m)
+    expect started().words().all(line => line == "false")
+    expect not chores("show backup").contains("alerted")
   })
 }
