@@ -39,7 +39,7 @@ None.
 - An alert waits for the checks that are under way, for at most a `--poll` interval, so that chores that are blocked together are named together.
 - An alert that's stopped gets SIGTERM, and SIGKILL a second later, and isn't delivered even if it then exits with 0.
 - What an alert prints is discarded. Processes that it leaves behind are left alone, unless it was stopped.
-- A delivery is dated when its alert ends. If saving it takes over a minute, the next alert waits as long again, so that a slow disk can't keep making checks start over.
+- A delivery is dated when its alert ends. If saving it takes over a minute, the next alert waits for any checks however long they take, so that a slow disk can't keep making them start over.
 - In `late` and in alerts, control characters are replaced as they are in `status`, so each chore has just one line.
 - Only the last 2 KiB of a failed run's output is kept, and none of a successful run's.
 - If the load can't be read, it doesn't count as low.

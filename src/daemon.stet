@@ -47,6 +47,9 @@ type Daemon {
   // The daemon looks for chores that are owed an alert by this time, at the latest.
   next_look: MonotonicTime,
   no_alert_before: MonotonicTime,
+  // The last delivery took so long to save that any checks had to start over. The next alert lets
+  // them finish first, or one reminder after another could shut a chore out.
+  is_delivery_slow: Bool = false,
 }
   // The next round is never set for more than one interval from now.
   claim every method {
@@ -279,8 +282,10 @@ fn Daemon.alert_if_owed(edit self) {
   now = Clock.monotonic()
 
   // A check that's under way may be about to give the alert another chore to name.
-  if @schedule.activity is :checking(_, _) | :between_checks(_) and now < @next_look { return }
+  is_checking = @schedule.activity is :checking(_, _) | :between_checks(_)
+  if is_checking and now < @next_look { return }
   @next_look = now + @options.poll
+  if is_checking and @is_delivery_slow { return }
   if @notifier.is_busy() or now < @no_alert_before or is_told_to_stop() { return }
   conditions = @observe()
   if not @has_settled() { return }
@@ -294,7 +299,12 @@ fn Daemon.collect_alert(edit self) {
   outcome = @notifier.take_outcome() else return
   @schedule.finish_alert(outcome)
   Log.line("the alert {system.unquoted_line(explain.ending(outcome.ending))}")
-  if outcome.is_success() { @save() } else { @no_alert_before = Clock.monotonic() + @options.poll }
+  if outcome.is_success() {
+    @save()
+    @is_delivery_slow = Clock.monotonic() - @last_reading.steady > max_gap_in_checks
+  } else {
+    @no_alert_before = Clock.monotonic() + @options.poll
+  }
 }
 
 // If this fails, the daemon carries on from memory and tries again in each round.

@@ -1388,3 +1388,34 @@ test "with no --alert, none is sent" {
     expect not chores("show backup").contains("alerted")
   })
 }
+
+test "however slow the disk is, saving one delivery after another shuts no chore out" (
+  sync_seconds: SyncSeconds,
+) {
+  on_laptop(() => {
+    script("broken", exit_code: 1, takes: 0s)
+    for line in ["power", "wifi", "disk"] { script(line, takes: 25s) }
+    script("backup")
+    script_alert()
+    checks = `"power", "wifi", "disk"`
+    save_chores([saved_chore("broken", 72h), saved_chore("backup", 1h, checks: checks)])
+    _ = start_daemon("--poll 1s --settle 0s --remind 1s --alert alert")
+    set_disk_fault(:slow(1s * sync_seconds))
+    expect becomes_true(2h, () => {
+      wait(10s)
+      started().contains("backup")
+    })
+  })
+}
+
+test "a delivery that's slow to save doesn't keep later alerts from going out" {
+  on_laptop(() => {
+    script("hang", takes: 24h)
+    script_alert(takes: 5s)
+    save_chores([saved_chore("backup", 72h, checks: `"hang"`)])
+    _ = start_alerting("--remind 10m")
+    set_disk_fault(:slow(1m))
+    wait(35m)
+    expect alerts_sent().size == 4
+  })
+}
