@@ -1419,3 +1419,56 @@ test "a delivery that's slow to save doesn't keep later alerts from going out" {
     expect alerts_sent().size == 4
   })
 }
+
+type Hours = Int where 1 <= it <= 100
+type Happening = sleep(Hours) | restart(Stop, off_for: Hours) | set_alert(works: Bool) | replace
+
+// The model is written from the ticket. `stuck` is always late and blocked, and `fine` is late
+// after a long break, but catches up. The steps themselves take far less than half an hour in all.
+test "whatever happens, a stuck chore is reminded of on time, and one that catches up never is" (
+  happenings: [Happening; 8],
+) {
+  on_laptop(() => {
+    script("false", exit_code: 1, takes: 0s)
+    script("fine")
+    script_alert()
+    save_chores([saved_chore("stuck", 72h, checks: `"false"`), saved_chore("fine", 96h)])
+    options = "--poll 1s --settle 0s --remind 1470m --alert alert"
+    var daemon = start_daemon(options), works = true, hours_silent = 0
+    wait(4s)
+    expect alerts_sent().size == 1
+    for happening in happenings {
+      sent = alerts_sent().size
+      match happening {
+        :sleep(hours) => {
+          sleep_for(1h * hours)
+          hours_silent += hours
+        }
+        :restart(how, hours) => {
+          stop(daemon, how)
+          move_clock(1h * hours)
+          hours_silent += hours
+          daemon = start_daemon(options)
+        }
+        :set_alert(value) => {
+          works = value
+          script_alert(exit_code: if works { 0 } else { 1 })
+        }
+        :replace => _ = chores("replace stuck new --every 1d --grace 0s --check false")
+      }
+
+      wait(5s)
+      new = alerts_sent().size - sent
+      if hours_silent < 25 {
+        expect new == 0
+      } else if works {
+        expect new == 1
+        hours_silent = 0
+      } else {
+        expect 4 <= new <= 6
+      }
+    }
+
+    expect alerts_sent().all(input => input.starts_with("stuck is ") and input.count("\n") == 1)
+  })
+}
