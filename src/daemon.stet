@@ -3,7 +3,7 @@ import io
 import system
 import tasks
 import ./alerts
-import ./chore { Definition, Outcome, is_rewound }
+import ./chore { Definition, Outcome, is_after_alert, is_rewound }
 import ./clocks
 import ./control { Server }
 import ./explain
@@ -278,6 +278,51 @@ fn Daemon.finish(edit self, outcome: Outcome) {
 }
 
 fn Daemon.alert_if_owed(edit self) {
+  // Who is owed an alert is judged afresh, by the owner's options, and only after settling.
+  claim every alerts.owed(schedule, times_late, policy, now) returned _ {
+    @options.alerts == policy
+      and identical(schedule.chores, @schedule.chores)
+      and identical(schedule.failed_checks, @schedule.failed_checks)
+      and identical(times_late, @times_late)
+      and now == @last_reading.wall
+      and @last_reading.steady - @awake_since >= @options.settle
+  }
+
+  claim before alerts.owed(now: now) {
+    last Daemon.observe returned observed and now == observed.now
+  }
+
+  // If anyone is, an alert begins, and just those chores can be silenced by it.
+  claim after alerts.owed returned names {
+    names.is_empty() or (Notifier.start called and identical(@schedule.in_alert, names))
+  }
+
+  claim Notifier.start called or identical(@schedule.in_alert, old @schedule.in_alert)
+
+  // None begins beside another, or too soon after one that failed.
+  claim before Notifier.start {
+    last Notifier.is_busy returned false
+      and any Clock.monotonic() returned now { now >= old @no_alert_before }
+  }
+
+  // Nothing else puts an alert off, but a shutdown or the checks that are under way.
+  claim alerts.owed called
+    or @options.alerts is none
+    or Notifier.is_busy returned true
+    or is_told_to_stop returned true
+    or (Daemon.observe called and @last_reading.steady - @awake_since < @options.settle)
+    or any Clock.monotonic() returned now {
+      now < @no_alert_before
+        or (@schedule.activity is :checking(_, _) | :between_checks(_)
+          and (now < old @next_look or @is_delivery_slow))
+    }
+
+  // No chore changes, except that reading the clock pulls back any dates that are in the future.
+  claim identical(@schedule.chores, old @schedule.chores)
+    or every name, was in old @schedule.chores {
+      @schedule.chores.get(name) is some(chore) and is_rewound(was, chore, @last_reading.wall)
+    }
+
   policy = @options.alerts else return
   now = Clock.monotonic()
 
@@ -296,6 +341,26 @@ fn Daemon.alert_if_owed(edit self) {
 }
 
 fn Daemon.collect_alert(edit self) {
+  // A delivery is recorded and then saved. Any other ending puts the next alert off by an interval.
+  claim after Notifier.take_outcome returned some(outcome) {
+    Schedule.finish_alert(_, outcome) called
+      and if outcome.ending == :exited(0) {
+        @no_alert_before == old @no_alert_before
+          and (store.save failed _
+            or (last store.save(_, saved) returned _ and identical(saved, @schedule.chores)))
+      } else {
+        last Clock.monotonic returned now and @no_alert_before == now + @options.poll
+      }
+  }
+
+  // However the alert ended, no chore's age or place changes, and whatever is under way goes on.
+  claim every name, was in old @schedule.chores {
+    @schedule.chores.get(name) is some(chore)
+      and (chore == was or (chore.last_alert is some(at) and is_after_alert(was, chore, at)))
+  }
+
+  claim @schedule.activity == old @schedule.activity
+
   outcome = @notifier.take_outcome() else return
   @schedule.finish_alert(outcome)
   Log.line("the alert {system.unquoted_line(explain.ending(outcome.ending))}")
@@ -344,6 +409,16 @@ fn Daemon.observe(edit self) -> Conditions {
     @schedule.passed.is_empty() and @schedule.activity is not :checking(_, _)
   } else {
     @schedule.activity == old @schedule.activity
+  }
+
+  // Each stretch of time between two readings is counted toward `--patience`, once.
+  claim if @options.alerts is not none {
+    last alerts.count_times_late(was, chores, earlier, later) returned times
+      and identical(was, old @times_late)
+      and identical(chores, @schedule.chores)
+      and earlier == old @last_reading
+      and later == @last_reading
+      and identical(@times_late, times)
   }
 
   reading = clocks.read()

@@ -15,6 +15,7 @@ import ./chore { Definition, ShellLine }
 import ./clocks
 import ./control
 import ./daemon
+import ./explain
 import ./load
 import ./protocol { Entry, Named, Request }
 import ./schedule { Name }
@@ -44,6 +45,22 @@ claim before schedule.Schedule.finish(_, outcome) inside daemon.Daemon.work {
   last shell.Shell.take_outcome returned some(reported)
     and outcome == reported
     and schedule.Schedule.finish never called
+}
+
+// An alert runs the owner's command, and is given the lines of the chores that are owed one.
+claim before shell.Notifier.start(_, line, input) inside daemon.Daemon.alert_if_owed {
+  last alerts.owed(_, _, policy, _) returned owed
+    and line == policy.command
+    and last explain.late_lines(_, names, _) returned lines
+    and identical(names, owed)
+    and input == lines
+}
+
+claim never uses schedule.Schedule.begin_alert except [daemon.Daemon.alert_if_owed]
+
+// Only an alert's own outcome can silence a chore.
+claim before schedule.Schedule.finish_alert(_, outcome) inside daemon.Daemon.collect_alert {
+  last shell.Notifier.take_outcome returned some(reported) and outcome == reported
 }
 
 // There's one schedule, which begins with the chores that were saved.
