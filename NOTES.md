@@ -37,7 +37,7 @@ None.
 - For an alert, a chore is blocked from when its check fails until it's let go to try again. So one that's then waiting behind another chore, or running its check again, isn't owed an alert on that ground.
 - `--patience` counts from when a chore last became late. A `replace` that leaves it late doesn't reset that count.
 - An alert waits for the checks that are under way, for at most a `--poll` interval, so that chores that are blocked together are named together.
-- An alert that's stopped gets SIGTERM, and SIGKILL a second later, and isn't delivered even if it then exits with 0.
+- An alert that's stopped gets SIGTERM, and SIGKILL a second later, or at once if it has left more input unread than a pipe holds. It isn't delivered even if it then exits with 0.
 - What an alert prints is discarded. Processes that it leaves behind are left alone, unless it was stopped.
 - A delivery is dated when its alert ends. If saving it takes over a minute, the next alert waits for any checks however long they take, so that a slow disk can't keep making them start over.
 - In `late` and in alerts, control characters are replaced as they are in `status`, so each chore has just one line.
