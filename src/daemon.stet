@@ -62,6 +62,11 @@ type Daemon {
     @is_disk_slow == old @is_disk_slow or Schedule.advance called
   }
 
+  // Only `collect_alert`, which alone takes an alert's ending, says how long the next has to wait.
+  claim every method {
+    @no_alert_before == old @no_alert_before or Notifier.take_outcome called
+  }
+
 // Serves until the task is canceled. A run that's cut short by that has no result, even if it then
 // exits with 0, so it's still due at the next start.
 pub fn run(socket: Path, file: Path, options: Options) {
