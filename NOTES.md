@@ -1,14 +1,15 @@
 # Notes
 
 ## Open questions about the spec
-None.
+- Should `chores run` skip a chore's checks? The ticket says "whatever it was waiting for", but doesn't name checks, so rule 1 stands. They're run, and the request waits until they pass.
+- Should `chores run` give a chore a second turn ahead of one that has been ready all along? The ticket says that it "goes next", but doesn't name rule 8, so that stands too. In just that case, the request waits until the other has started or is no longer ready.
 
 ## Rules that must always hold
-1. A chore never starts unless all of its checks have just passed, however late it is.
-2. However many periods I missed, a chore catches up with one run, and then waits a whole period.
+1. A chore never starts unless all of its checks have just passed, however late it is, and even if it's asked for.
+2. However many periods I missed, a chore catches up with one run, and then waits a whole period, unless it's asked for.
 3. Only a successful run resets a chore's age.
-4. A chore waits for low load during its grace time, and no longer.
-5. Chores run one at a time, in the order of their places in line, and one that can't start doesn't hold up the rest.
+4. A chore waits for low load during its grace time, unless it's asked for, and no longer.
+5. Chores run one at a time: those that are asked for in the order of asking, and then the others in the order of their places in line. One that can't start doesn't hold up the rest.
 6. I'm never told that a chore was added or removed unless that has been saved, and then no crash or power cut undoes that.
 7. No other user can add, remove or see my chores.
 8. While a chore is ready, no other chore starts twice ahead of it, even across shutdowns and crashes, so long as saving works and the clock isn't set back.
@@ -16,11 +17,17 @@ None.
 10. A chore that's owed an alert is only silenced by a delivered one that named it, and never for longer than `--remind`.
 11. No alert names a chore that wasn't late when it began, and nothing that a chore prints is run as a command.
 12. However an alert behaves, it never holds up a chore or a client, or changes a chore's age or place in line.
+13. One request gives at most one run, and only of the chore that it names.
+14. Asking changes no chore's age, and makes none late.
 
 ## Other rules that a user would notice
 - "Most overdue" is measured in time and not in periods, so a weekly chore that's two days late is more overdue than a daily one that's one day late.
 - Of two chores with the same place in line, one that hasn't started since it fell due goes before one that has. Otherwise the one that was added first does.
 - A chore that was saved before starts were recorded stands in line by its due time, until it next starts.
+- Asking for a blocked chore lets it go, so its checks are tried again at once. If one fails, the request stands, and they're repeated as usual. Asking again doesn't hurry them.
+- A chore can be asked for while its own checks are running, and they carry on. Another chore's check is left to finish, and that chore's checks then start over after the run that was asked for.
+- A request outlasts a run that's called off, and a `replace` or a `remove` that's refused.
+- A start that was saved before there was `chores run` never holds a request back under rule 8, since the file doesn't say who was ready then.
 - A chore's checks run in order, and stop at the first that fails. They don't run while it's waiting for anything else.
 - A check that takes over 30 seconds has failed. Whatever a check leaves running is killed.
 - If the daemon is paused for over a minute during a chore's checks, as by Ctrl-Z, they start over.
