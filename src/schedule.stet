@@ -59,6 +59,9 @@ pub type Schedule {
   pub readonly failed_checks: Map<Name, FailedCheck> = Map(),
   // The chores that the running alert names, less any that have since succeeded or been removed.
   pub readonly in_alert: Set<Name> = Set(),
+  // The chores that are asked for and haven't started yet, numbered in the order of asking.
+  pub readonly asked: Map<Name, Size> = Map(),
+  request_count: Size = 0,
 }
   // A pass isn't kept for a later attempt.
   claim @activity is :checking(_, _) | :between_checks(_) or @passed.is_empty()
@@ -94,7 +97,7 @@ pub type Schedule {
   }
 
   // No chore is blocked or let go, except by the methods that say exactly when.
-  claim every pub method except [replace, remove, finish, begin_round, wake] {
+  claim every pub method except [replace, remove, ask, finish, begin_round, wake] {
     identical(@failed_checks, old @failed_checks)
   }
 
@@ -137,7 +140,7 @@ pub fn Schedule.record_restart(edit self) {
   for _, edit chore in @chores { chore.record_restart() }
 }
 
-pub type Refusal = name_taken | no_such_chore | is_running
+pub type Refusal = name_taken | no_such_chore | is_running | already_running
 
 pub fn Schedule.add(edit self, name: Name, take definition: Definition, now: Moment) {
   claim fails == (old @chores).has(name)
@@ -210,8 +213,19 @@ pub fn Schedule.remove(edit self, name: Name) {
   _ = @in_alert.swap_remove(name)
 }
 
-// Gives up any attempt to run this chore, and forgets what its checks said.
+// Asks for one run of a chore, which then waits for nothing but its checks and its turn.
+pub fn Schedule.ask(edit self, name: Name) {
+  if not @chores.has(name) { fail Refusal.no_such_chore }
+  if @activity is :running(active, _) and active == name { fail Refusal.already_running }
+  if @asked.has(name) { return }
+  @asked[name] = @request_count
+  @request_count += 1
+  _ = @failed_checks.swap_remove(name)
+}
+
+// Gives up any attempt or request to run this chore, and forgets what its checks said.
 fn Schedule.abandon(edit self, name: Name) {
+  _ = @asked.swap_remove(name)
   _ = @failed_checks.swap_remove(name)
   match @activity {
     :checking(active, _) | :running(active, _) if active == name => @end_attempt(:stopping)
@@ -224,8 +238,10 @@ pub fn Schedule.obstacle(self, name: Name, chore: Chore, conditions: Conditions)
   spec lateness = chore.overdue(conditions.now)
   spec is_due = lateness >= 0s and chore.rest_left(conditions.now) is none
   spec load_allows = conditions.load is :low or lateness >= chore.definition.grace
-  claim (result is none) == (is_due and load_allows and not @failed_checks.has(name))
+  spec is_wanted = @asked.has(name) or (is_due and load_allows)
+  claim (result is none) == (is_wanted and not @failed_checks.has(name))
 
+  if @asked.has(name) { return :check(try @failed_checks.get(name)) }
   overdue = chore.overdue(conditions.now)
   if overdue < 0s { return :not_due(-overdue) }
   if chore.rest_left(conditions.now) is some(left) { return :resting(left) }
@@ -234,8 +250,25 @@ pub fn Schedule.obstacle(self, name: Name, chore: Chore, conditions: Conditions)
   :check(try @failed_checks.get(name))
 }
 
-// Returns the first in line of the chores that have no obstacle. In a tie, the older entry wins.
+// Returns the chore whose turn it is, if any is ready.
 pub fn Schedule.next(self, conditions: Conditions) -> Name? {
+  @first_asked() else @first_in_line(conditions)
+}
+
+// Returns the chore that was asked for first, of those that aren't blocked.
+fn Schedule.first_asked(self) -> Name? {
+  var best: (Name, Size)? = none
+  for name, number in @asked {
+    if @failed_checks.has(name) { continue }
+    if best is some((_, earliest)) and earliest <= number { continue }
+    best = (name, number)
+  }
+
+  (try best).0
+}
+
+// Returns the first in line of the chores that have no obstacle. In a tie, the older entry wins.
+fn Schedule.first_in_line(self, conditions: Conditions) -> Name? {
   claim if result is none {
     every name, chore in @chores { @obstacle(name, chore, conditions) is not none }
   }
@@ -295,14 +328,18 @@ pub fn Schedule.advance(edit self, conditions: Conditions) -> Launch? {
       and @activity == :running(name, conditions.now)
   }
 
-  // Nothing runs twice in a period, or on a busy machine while it could still wait.
-  claim if result is some(:run(name, definition)) and @chores.get(name)?.last_success is some(at) {
+  // Unless it's asked for, nothing runs twice in a period, or on a busy machine while it could
+  // still wait.
+  claim if result is some(:run(name, definition))
+      and not (old @asked).has(name)
+      and @chores.get(name)?.last_success is some(at) {
     conditions.now - at >= definition.period
       and (conditions.load is :low or conditions.now - at - definition.period >= definition.grace)
   }
 
-  // A broken chore is never started straight after it failed, which leaves room for the others.
+  // Nor is a broken chore started straight after it failed, which leaves room for the others.
   claim if result is some(:run(name, definition))
+      and not (old @asked).has(name)
       and @chores.get(name)?.failures is some(failures) {
     conditions.now - failures.latest.at >= min(definition.period, 5m)
   }
@@ -352,6 +389,7 @@ pub fn Schedule.advance(edit self, conditions: Conditions) -> Launch? {
 
   @end_attempt(:running(name, conditions.now))
   @chores[name].record_start(conditions.now)
+  _ = @asked.swap_remove(name)
   :run(name, definition)
 }
 

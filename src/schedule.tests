@@ -1,4 +1,4 @@
-import ./chore { Definition }
+import ./chore { Definition, Ending }
 import ./samples { at, daily, ended }
 
 fn quiet(offset: Duration) -> Conditions { Conditions { now: at(offset), load: :low } }
@@ -294,4 +294,73 @@ test "a delivery that's dated in the future is pulled back" {
   schedule.begin_alert(Set.of(["a"]))
   schedule.finish_alert(ended(1000h, :exited(0)))
   expect schedule.rewind(at(1h)) and schedule.chores["a"].last_alert == at(1h)
+}
+
+// Returns a daily chore whose last run ended this way at this time.
+fn after_run(offset: Duration, ending: Ending) -> Chore {
+  var chore = due_at(-1000h)
+  chore.record_run(ended(offset, ending))
+  chore
+}
+
+test "a chore that's asked for runs once, though it isn't due, is resting or has grace left" {
+  chore = each(after_run(0s, :exited(0)), after_run(0s, :exited(1)), due_at(0s))
+  failing: List<Text> = if each(false, true) { ["a"] } else { [] }
+  var schedule = schedule_of([("a", chore), ("b", chore)])
+  expect schedule.play(busy(1m)) == ""
+  schedule.ask("a")
+  schedule.ask("a")
+  expect schedule.chores["a"] == chore
+  expect schedule.play(busy(1m), failing) == "a"
+}
+
+test "chores that are asked for go ahead of the line, in the order of their first requests" {
+  var schedule = schedule_of([("a", due_at(0s)), ("b", due_at(1h)), ("c", due_at(2h))])
+  for name in ["c", "b", "c"] { schedule.ask(name) }
+  expect schedule.play(quiet(3h)) == "c b a"
+}
+
+test "an unknown chore or a running one can't be asked for" {
+  var schedule = schedule_of([("a", due_at(0s))])
+  _ = schedule.advance(quiet(0s))
+  expect schedule.ask("a") fails :already_running
+  expect schedule.ask("b") fails :no_such_chore
+  expect schedule.asked.is_empty()
+}
+
+test "a replacement or a removal drops a request, and a sleep doesn't" {
+  names: List<Name> = ["replaced", "removed", "kept"]
+  var schedule = schedule_of(names.map(name => (copy name, due_at(0s))))
+  for name in names { schedule.ask(name) }
+  schedule.replace("replaced", daily("new"))
+  schedule.remove("removed")
+  schedule.add("removed", daily("new"), at(0s))
+  schedule.wake()
+  expect schedule.play(busy(0s)) == "kept"
+}
+
+test "a request waits for its chore's checks, and holds up nobody meanwhile" {
+  var schedule = schedule_of([("a", checked(0s, ["power"])), ("b", due_at(0s))])
+  for name in ["a", "b"] { schedule.ask(name) }
+  expect schedule.play(busy(0s), failing: ["power"]) == "power b power"
+  schedule.begin_round()
+  expect schedule.play(busy(0s)) == "power a"
+}
+
+test "asking lets a blocked chore try its checks again, and asking again doesn't" {
+  var schedule = schedule_of([("a", checked(0s, ["power"]))])
+  expect schedule.play(quiet(0s), failing: ["power"]) == "power"
+  for expected in ["power", ""] {
+    schedule.ask("a")
+    expect schedule.play(quiet(0s), failing: ["power"]) == expected
+  }
+}
+
+test "a request during a chore's own checks adds no run, and one for another goes next" {
+  name: Name = each("a", "b")
+  var schedule = schedule_of([("a", checked(0s, ["power"])), ("b", due_at(1000h))])
+  expect schedule.advance(quiet(0s)) == :check("power")
+  schedule.ask(name)
+  schedule.finish(ended(0s, :exited(0)))
+  expect schedule.play(quiet(0s)) == if name == "a" { "a" } else { "b power a" }
 }
