@@ -496,6 +496,13 @@ fn Daemon.answer(edit self, request: Request) -> Reply {
     :replace(entry) =>
       @change("replaced", entry.name, (edit schedule) => schedule.replace(entry.name, entry.chore))
     :remove(named) => @remove(named.name)
+    :run(named) => {
+      @schedule.ask(named.name) catch refusal {
+        return protocol.refused(explain.refusal(refusal, named.name))
+      }
+
+      protocol.done("asked for {named.name}")
+    }
   }
 }
 

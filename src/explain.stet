@@ -65,7 +65,7 @@ fn describe_obstacle(obstacle: Obstacle, chore: Chore, conditions: Conditions) -
 
 // Says what a chore is doing, or why it's waiting.
 fn state(schedule: Schedule, name: Name, chore: Chore, conditions: Conditions) -> Text {
-  match schedule.activity {
+  text = match schedule.activity {
     :running(active, since) if active == name => "running for {roughly(conditions.now - since)}"
     :checking(active, check) if active == name => "running the check `{check}`"
     _ if schedule.obstacle(name, chore, conditions) is some(obstacle) =>
@@ -75,6 +75,8 @@ fn state(schedule: Schedule, name: Name, chore: Chore, conditions: Conditions) -
     :stopping => "waiting for a canceled command to stop"
     :idle | :between_checks(_) => "ready to start"
   }
+
+  if schedule.asked.has(name) { "{text} (asked for)" } else { text }
 }
 
 fn due(chore: Chore, now: Moment) -> Text {

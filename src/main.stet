@@ -149,6 +149,7 @@ type Action =
   | add(name: Name, command: ShellLine, ChoreOptions)  // register a shell command as a chore
   | replace(name: Name, command: ShellLine, ChoreOptions)  // redefine a chore, and keep its age
   | remove(name: Name)  // forget a chore, and stop it if it's running
+  | run(name: Name)  // ask for one run of a chore now, once its checks pass
   | status  // say why each chore is waiting
   | late  // list the chores that are late, and exit with 3 if there are any
   | show(name: Name)  // print a chore's settings and how its last run went
@@ -303,6 +304,7 @@ fn main() -> u8 {
     :add(name, command, options) => send(folder, :add(entry(name, command, options)))
     :replace(name, command, options) => send(folder, :replace(entry(name, command, options)))
     :remove(name) => send(folder, :remove(Named { name }))
+    :run(name) => send(folder, :run(Named { name }))
     :status => send(folder, :status)
     :late => send(folder, :late)
     :show(name) => send(folder, :show(Named { name }))

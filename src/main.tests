@@ -3,6 +3,7 @@ import exec { Script }
 import file_details
 import net
 import sockets { Sockets }
+import streams
 import tasks
 import time
 import unix { Process }
@@ -91,6 +92,8 @@ test "a mistake in the command line exits with 2" {
     "add a b --every 1d --grace 1h --late-after 999ms",
     "replace a b --every 1d --grace 1h --late-after 0s",
     "add a/b c --every 1d --grace 1h",
+    "run",
+    "run a/b",
     "daemon --max-load=-1",
     "daemon --poll 0s",
     "daemon --alert ' '",
@@ -1470,5 +1473,176 @@ test "whatever happens, a stuck chore is reminded of on time, and one that catch
     }
 
     expect alerts_sent().all(input => input.starts_with("stuck is ") and input.count("\n") == 1)
+  })
+}
+
+// Returns a daily chore whose last run succeeded this long ago, as chores.json holds it.
+fn succeeded(name: Str, age: Duration, checks: Str = "") -> Text {
+  more = "\"last_start\": \"{ago(age)}\", \"last_success\": \"{ago(age)}\","
+  saved_chore(name, 1000h, checks: checks, more: more)
+}
+
+// The interval is long, so a run that starts within a second wasn't waiting for a round.
+fn start_settled() -> HostProcess { start_daemon("--poll 30s --settle 0s") }
+
+fn ask_for(name: Str) { expect chores("run {name}") == "asked for {name}\n" }
+
+// Returns the value in one row of `show`, if it has that row.
+fn shown(name: Str, label: Str) -> Text? {
+  details = chores("show {name}")
+  row = try details.lines().first_where(row => row.starts_with("{label}  "))
+  row.trim_prefix(label).trim()
+}
+
+test "a chore that isn't due runs once when it's asked for, and is then due a period later" {
+  on_laptop(() => {
+    script("backup", takes: 0s)
+    save_chores([succeeded("backup", 5h)])
+    _ = start_settled()
+    ask_for("backup")
+    wait(1s)
+    expect started() == "backup"
+    expect chores("status").ends_with("\nbackup  in 23h 59m  not due yet\n")
+    wait(3s)
+    expect_refusal("run nope", "there's no chore named nope")
+    expect started() == "backup"
+  })
+}
+
+test "a request on the socket runs its chore without low load, and no other" {
+  on_laptop(() => {
+    for name in ["backup", "tidy"] { script(name, takes: 0s) }
+    save_chores(["backup", "tidy"].map(name => saved_chore(name, 1h, grace: 6h)))
+    _ = start_daemon("--poll 30s --settle 1h")
+    connection = net.connect_at("{ann_folder}/socket")
+    connection.add(`{"request":"run","name":"backup"}` + "\n")
+    var lines = streams.LineReader.new(1000)
+    expect connection.next_line(edit lines)
+    expect lines.line() == `{"ok":true,"text":"asked for backup"}`.bytes
+    wait(1s)
+    expect started() == "backup" and chores("show tidy").contains("more for low load")
+  })
+}
+
+test "a request skips the rest after a failure, and its run is counted as usual" {
+  on_laptop(() => {
+    script("backup", exit_code: 1, takes: 0s)
+    more = """
+      "failures": \{ "count": 9, "latest": \{ "at": "{ago(1m)}", "ending": \{ "exited": 1 } } },
+      """
+    save_chores([saved_chore("backup", 24h * 5, more: more)])
+    _ = start_settled()
+    ask_for("backup")
+    wait(1s)
+    expect shown("backup", "due") == "5d ago"
+    expect shown("backup", "failures") == "10 in a row; the last exited with 1"
+    expect chores("show backup").contains("\nstate       will retry in 23h 59m")
+
+    script("backup", takes: 0s)
+    ask_for("backup")
+    wait(1s)
+    expect started() == "backup backup" and shown("backup", "failures") is none
+  })
+}
+
+// Returns while `sync` is running. `tidy` is waiting for it, and `a` and `b` aren't due.
+fn start_sync() -> HostProcess {
+  script("sync", takes: 3s)
+  for name in ["tidy", "a", "b"] { script(name, takes: 0s) }
+  save_chores([
+    saved_chore("sync", 72h),
+    saved_chore("tidy", 48h),
+    succeeded("a", 1h),
+    succeeded("b", 1h),
+  ])
+  start_settled()
+}
+
+test "requests wait for the running chore, and then go first, in the order of asking" {
+  on_laptop(() => {
+    _ = start_sync()
+    for name in ["b", "a", "b"] { ask_for(name) }
+    expect shown("b", "state") == "waiting for sync to finish (asked for)"
+    expect chores("status").count("waiting for sync to finish (asked for)\n") == 2
+    expect_refusal("run sync", "sync is already running")
+    wait(10m)
+    expect started() == "sync b a tidy" and not chores("status").contains("asked for")
+  })
+}
+
+test "a replacement drops a request, unless it's refused" {
+  is_refused = each(false, true)
+  on_laptop(() => {
+    _ = start_sync()
+    for name in ["a", "b"] { ask_for(name) }
+    if is_refused { set_disk_fault(:full) }
+    expect (run_command("replace a true --every 1d --grace 0s").exit_code == 1) == is_refused
+    wait(10m)
+    expect started() == if is_refused { "sync a b tidy" } else { "sync b tidy" }
+  })
+}
+
+test "requests are gone once the daemon stops" {
+  how = each(Stop.all)
+  on_laptop(() => {
+    daemon = start_sync()
+    for name in ["a", "b"] { ask_for(name) }
+    stop(daemon, how)
+    _ = start_settled()
+    wait(10m)
+    expect started() == "sync tidy sync"
+  })
+}
+
+test "a request works when every save fails" {
+  on_laptop(() => {
+    script("backup")
+    save_chores([succeeded("backup", 5h)])
+    _ = start_settled()
+    set_disk_fault(each(:full, :error))
+    ask_for("backup")
+    wait(10m)
+    expect started() == "backup"
+  })
+}
+
+test "a chore that isn't due doesn't run again after a run that was cut short" {
+  how = each(Stop.all)
+  on_laptop(() => {
+    script("backup", takes: 3s)
+    save_chores([succeeded("backup", 5h)])
+    daemon = start_settled()
+    ask_for("backup")
+    wait(1s)
+    stop(daemon, how)
+    _ = start_settled()
+    wait(10m)
+    expect started() == "backup" and shown("backup", "state") == "not due yet"
+    expect chores("late") == ""
+  })
+}
+
+test "a request stands while a check fails, and its run starts once that passes" {
+  on_laptop(() => {
+    script("power", exit_code: 1, takes: 0s)
+    script("backup")
+    save_chores([succeeded("backup", 5h, checks: `"power"`)])
+    _ = start_settled()
+    ask_for("backup")
+    wait(1500ms)
+    expect shown("backup", "state")
+      == "blocked, as the check `power` exited with 1 (1s ago) (asked for)"
+
+    script("power", takes: 0s)
+    wait(10m)
+    expect started() == "power power backup"
+  })
+}
+
+test "the line of a late chore says that it's asked for" {
+  on_laptop(() => {
+    _ = start_sync()
+    ask_for("tidy")
+    expect late_lines().ends_with("tidy is 2d overdue: waiting for sync to finish (asked for)\n")
   })
 }

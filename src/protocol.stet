@@ -3,7 +3,14 @@ import json { Json }
 import ./chore { Definition }
 import ./schedule { Name }
 
-pub type Request = add(Entry) | replace(Entry) | remove(Named) | status | late | show(Named)
+pub type Request =
+  | add(Entry)
+  | replace(Entry)
+  | remove(Named)
+  | run(Named)
+  | status
+  | late
+  | show(Named)
 
 pub data Entry { name: Name, chore: Definition }
 pub data Named { name: Name }
