@@ -51,7 +51,10 @@ fn load_problem(load: Load) -> Text {
 
 fn describe_obstacle(obstacle: Obstacle, chore: Chore, conditions: Conditions) -> Text {
   match obstacle {
-    :not_due(_) => "not due yet"
+    :not_due(_) => {
+      latest = chore.failures?.latest else return "not due yet"
+      "not due yet, and its last run {failure(latest, conditions.now)}"
+    }
     :resting(left) => {
       latest = chore.failures?.latest else panic("a chore only rests after a failure")
       "will retry in {roughly(left)}, as its last run {failure(latest, conditions.now)}"

@@ -1646,3 +1646,25 @@ test "the line of a late chore says that it's asked for" {
     expect late_lines().ends_with("tidy is 2d overdue: waiting for sync to finish (asked for)\n")
   })
 }
+
+test "a chore that isn't due shows that its run failed, and isn't tried again until it's due" {
+  on_laptop(() => {
+    script("backup", exit_code: 1, takes: 0s, prints: "no disk\n")
+    save_chores([succeeded("backup", 5h)])
+    _ = start_settled()
+    ask_for("backup")
+    wait(1500ms)
+    expect chores("status") == """
+      CHORE   DUE         STATE
+      backup  in 18h 59m  not due yet, and its last run exited with 1 (1s ago): no disk
+
+      """
+    wait(10m)
+    expect started() == "backup"
+
+    script("backup")
+    sleep_for(19h)
+    wait(1m)
+    expect started() == "backup backup" and shown("backup", "state") == "not due yet"
+  })
+}
