@@ -55,6 +55,8 @@ pub type Chore {
   pub readonly runs_cut_short: Size = 0,
   // When an alert that named it was last delivered, if one has been since the last success.
   pub readonly last_alert: Moment? = none,
+  // When another chore first started ahead of it, if it has been ready at every start since.
+  pub readonly passed_over: Moment? = none,
 }
 
 pub Chore is Json
@@ -167,6 +169,7 @@ fn retry_delay(failure_count: Int) -> Duration {
 pub spec fn is_after_start(was: Chore, chore: Chore, now: Moment) -> Bool {
   chore.last_start == now
     and chore.is_mid_run
+    and chore.passed_over is none
     and chore.last_alert == was.last_alert
     and chore.runs_cut_short == was.runs_cut_short
     and chore.definition == was.definition
@@ -180,6 +183,23 @@ pub fn Chore.record_start(edit self, now: Moment) {
 
   @last_start = now
   @is_mid_run = true
+  @passed_over = none
+}
+
+// Another chore's start changes nothing but the note of how long this one has been passed over.
+pub spec fn is_after_other_start(was: Chore, chore: Chore, is_ready: Bool, now: Moment) -> Bool {
+  chore == Chore { ..was, passed_over: chore.passed_over }
+    and if is_ready {
+      chore.passed_over == (was.passed_over else now)
+    } else {
+      chore.passed_over is none
+    }
+}
+
+pub fn Chore.record_other_start(edit self, is_ready: Bool, now: Moment) {
+  claim is_after_other_start(old self, self, is_ready, now)
+
+  @passed_over = if is_ready { @passed_over else now } else { none }
 }
 
 // A run that had started and never ended is counted, once, and nothing else changes.
@@ -200,6 +220,7 @@ pub spec fn is_after_run(was: Chore, chore: Chore, outcome: Outcome) -> Bool {
   chore.added == was.added
     and chore.definition == was.definition
     and chore.last_start == was.last_start
+    and chore.passed_over == was.passed_over
     and not chore.is_mid_run
     and if outcome.ending == :exited(0) {
       chore.last_success == outcome.at
@@ -258,6 +279,7 @@ pub spec fn is_rewound(was: Chore, chore: Chore, now: Moment) -> Bool {
     and chore.last_success == was.last_success.map(at => min(at, now))
     and chore.last_start == was.last_start.map(at => min(at, now))
     and chore.last_alert == was.last_alert.map(at => min(at, now))
+    and chore.passed_over == was.passed_over.map(at => min(at, now))
     and chore.is_mid_run == was.is_mid_run
     and chore.runs_cut_short == was.runs_cut_short
     and chore.failures?.count == was.failures?.count
@@ -276,6 +298,7 @@ pub fn Chore.rewind(edit self, now: Moment) -> Bool {
   if edit @last_success is some(at) and pull_back(edit at, now) { was_ahead = true }
   if edit @last_start is some(at) and pull_back(edit at, now) { was_ahead = true }
   if edit @last_alert is some(at) and pull_back(edit at, now) { was_ahead = true }
+  if edit @passed_over is some(at) and pull_back(edit at, now) { was_ahead = true }
   if edit @failures is some(failures) and pull_back(edit failures.latest.at, now) {
     was_ahead = true
   }

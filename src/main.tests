@@ -1668,3 +1668,35 @@ test "a chore that isn't due shows that its run failed, and isn't tried again un
     expect started() == "backup backup" and shown("backup", "state") == "not due yet"
   })
 }
+
+test "asking over and over doesn't shut a ready chore out" {
+  on_laptop(() => {
+    for line in ["sync", "power", "tidy", "a", "b"] { script(line, takes: 3s) }
+    save_chores([
+      saved_chore("sync", 72h),
+      saved_chore("tidy", 48h, checks: `"power"`),
+      succeeded("a", 1h),
+      succeeded("b", 1h),
+    ])
+    _ = start_settled()
+    for _ in 0..20 {
+      for name in ["a", "b"] { _ = run_command("run {name}") }
+      wait(1s)
+    }
+
+    expect started().starts_with("sync a b power tidy a b")
+  })
+}
+
+test "a request doesn't give a chore a second turn ahead of a ready one, even after a restart" {
+  how = each(Stop.all)
+  on_laptop(() => {
+    for name in ["backup", "sync", "tidy"] { script(name, takes: 3s) }
+    save_chores([saved_chore("backup", 72h), saved_chore("sync", 48h), saved_chore("tidy", 24h)])
+    stop(start_settled(), how)
+    _ = start_settled()
+    ask_for("backup")
+    wait(10m)
+    expect started() == "backup sync tidy backup"
+  })
+}

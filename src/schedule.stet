@@ -1,8 +1,8 @@
 // Decides which command starts next, and why each of the other chores has to wait. It uses no
 // ports.
 import ./chore {
-  Chore, Definition, Outcome, Place, ShellLine, is_after_alert, is_after_restart, is_after_run,
-  is_after_start, is_rewound,
+  Chore, Definition, Outcome, Place, ShellLine, is_after_alert, is_after_other_start,
+  is_after_restart, is_after_run, is_after_start, is_rewound,
 }
 import ./load { Load }
 
@@ -181,6 +181,7 @@ pub fn Schedule.replace(edit self, name: Name, take definition: Definition) {
       and chore.last_start == was.last_start
       and chore.runs_cut_short == was.runs_cut_short
       and chore.last_alert == was.last_alert
+      and chore.passed_over == was.passed_over
   }
 
   // The old command's success would be taken for the new one's.
@@ -252,19 +253,37 @@ pub fn Schedule.obstacle(self, name: Name, chore: Chore, conditions: Conditions)
 
 // Returns the chore whose turn it is, if any is ready.
 pub fn Schedule.next(self, conditions: Conditions) -> Name? {
-  @first_asked() else @first_in_line(conditions)
+  @first_asked(conditions) else @first_in_line(conditions)
 }
 
-// Returns the chore that was asked for first, of those that aren't blocked.
-fn Schedule.first_asked(self) -> Name? {
+// Returns the chore that was asked for first, of those that aren't blocked. One that has already
+// started ahead of a chore that's still ready has to wait, or requests could shut that chore out.
+fn Schedule.first_asked(self, conditions: Conditions) -> Name? {
+  if @asked.is_empty() { return none }
+  passed_over = @first_passed_over(conditions)
   var best: (Name, Size)? = none
   for name, number in @asked {
     if @failed_checks.has(name) { continue }
+    if passed_over is some(at) and @chores[name].last_start is some(started) and started >= at {
+      continue
+    }
+
     if best is some((_, earliest)) and earliest <= number { continue }
     best = (name, number)
   }
 
   (try best).0
+}
+
+// Returns the time of the earliest start that went ahead of a chore that's still ready.
+fn Schedule.first_passed_over(self, conditions: Conditions) -> Moment? {
+  var earliest: Moment? = none
+  for name, chore in @chores {
+    at = chore.passed_over else continue
+    if @obstacle(name, chore, conditions) is none { earliest = min(at, earliest else at) }
+  }
+
+  earliest
 }
 
 // Returns the first in line of the chores that have no obstacle. In a tie, the older entry wins.
@@ -366,10 +385,15 @@ pub fn Schedule.advance(edit self, conditions: Conditions) -> Launch? {
 
   // Each run is recorded as that chore's start, and a check isn't.
   claim if result is some(:run(name, _)) {
-    differ_only_at(name, old @chores, @chores)
-      and (old @chores).get(name) is some(was)
-      and @chores.get(name) is some(chore)
-      and is_after_start(was, chore, conditions.now)
+    (every other, _ in @chores { (old @chores).has(other) }) and every other, was in old @chores {
+      is_ready = (old self).obstacle(other, was, conditions) is none
+      @chores.get(other) is some(chore)
+        and if other == name {
+          is_after_start(was, chore, conditions.now)
+        } else {
+          is_after_other_start(was, chore, is_ready, conditions.now)
+        }
+    }
   } else {
     identical(@chores, old @chores)
   }
@@ -388,9 +412,26 @@ pub fn Schedule.advance(edit self, conditions: Conditions) -> Launch? {
   }
 
   @end_attempt(:running(name, conditions.now))
-  @chores[name].record_start(conditions.now)
+  ready = @ready(conditions)
+  for other, edit chore in @chores {
+    if other == name {
+      chore.record_start(conditions.now)
+    } else {
+      chore.record_other_start(ready.has(other), conditions.now)
+    }
+  }
+
   _ = @asked.swap_remove(name)
   :run(name, definition)
+}
+
+fn Schedule.ready(self, conditions: Conditions) -> Set<Name> {
+  var names = Set<Name>()
+  for name, chore in @chores {
+    if @obstacle(name, chore, conditions) is none { names.add(name) }
+  }
+
+  names
 }
 
 fn Schedule.end_attempt(edit self, take activity: Activity) {

@@ -364,3 +364,44 @@ test "a request during a chore's own checks adds no run, and one for another goe
   schedule.finish(ended(0s, :exited(0)))
   expect schedule.play(quiet(0s)) == if name == "a" { "a" } else { "b power a" }
 }
+
+// Asks for a chore, and plays just that chore's run.
+fn Schedule.run_asked(edit self, name: Name, conditions: Conditions) {
+  @ask(name)
+  expect @advance(conditions) == :run(name, daily("true"))
+  @finish(Outcome { at: conditions.now, ending: :exited(0) })
+}
+
+test "a second request waits for a chore that was ready at the first run, and for no other" {
+  var schedule = schedule_of([("a", due_at(0s)), ("old", due_at(0s)), ("new", due_at(2h))])
+  schedule.run_asked("a", quiet(1h))
+  schedule.ask("a")
+  expect schedule.play(quiet(3h)) == "old a new"
+}
+
+test "a chore that wasn't ready all along doesn't hold a second request back" {
+  var schedule = schedule_of([("a", due_at(0s)), ("b", due_at(0s)), ("patient", due_at(0s))])
+  if each(false, true) {
+    schedule.run_asked("a", busy(1h))
+  } else {
+    schedule.run_asked("a", quiet(1h))
+    schedule.run_asked("b", busy(2h))
+  }
+
+  schedule.run_asked("a", quiet(3h))
+}
+
+test "a request that's held back doesn't hold up a later one" {
+  var schedule = schedule_of([("a", due_at(0s)), ("b", due_at(1000h)), ("old", due_at(0s))])
+  schedule.run_asked("a", quiet(1h))
+  for name in ["a", "b"] { schedule.ask(name) }
+  expect schedule.play(quiet(2h)) == "b old a"
+}
+
+test "setting the clock back doesn't let requests shut a chore out" {
+  var schedule = schedule_of([("a", due_at(0s)), ("old", due_at(0s))])
+  schedule.run_asked("a", quiet(1000h))
+  expect schedule.rewind(at(1h))
+  schedule.ask("a")
+  expect schedule.play(quiet(1h)) == "old a"
+}
