@@ -88,14 +88,20 @@ pub fn run(socket: Path, file: Path, options: Options) {
   var server = Server.listen(socket)
   while not tasks.is_canceled() {
     daemon.work()
+
+    // Replies are only written during a wait. So a run that's asked for is left to the next turn,
+    // after a wait of no length, or its client would have to wait for its start to be saved.
+    var is_run_asked_for = false
     while server.next() is some(call) {
       server.reply(call.client, daemon.answer(call.request))
-      daemon.follow_schedule()
+      if call.request is :run(_) { is_run_asked_for = true }
+      if not is_run_asked_for { daemon.follow_schedule() }
     }
 
     daemon.collect_alert()
     daemon.alert_if_owed()
-    tasks.limit_waits(daemon.time_to_wait(Clock.monotonic()), () => {
+    limit = if is_run_asked_for { 0s } else { daemon.time_to_wait(Clock.monotonic()) }
+    tasks.limit_waits(limit, () => {
       tasks.cancel_when_with(edit server, () => daemon.wait(), (edit lent) => lent.wait())
     })
   }

@@ -1700,3 +1700,20 @@ test "a request doesn't give a chore a second turn ahead of a ready one, even af
     expect started() == "backup sync tidy backup"
   })
 }
+
+test "a request is answered without waiting for its run's start to be saved" {
+  on_laptop(() => {
+    script("backup")
+    save_chores([succeeded("backup", 5h)])
+    _ = start_settled()
+    set_disk_fault(:stalled("/home/ann/.local/state/chores"))
+    ask_for("backup")
+    wait(1s)
+
+    // A sleep calls the run off, and the request stands.
+    if each(false, true) { sleep_for(1h) }
+    set_disk_fault(:ok)
+    wait(10m)
+    expect started() == "backup"
+  })
+}
