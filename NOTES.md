@@ -27,6 +27,8 @@
 - Asking for a blocked chore lets it go, so its checks are tried again at once. If one fails, the request stands, and they're repeated as usual. Asking again doesn't hurry them.
 - A chore can be asked for while its own checks are running, and they carry on. Another chore's check is left to finish, and that chore's checks then start over after the run that was asked for.
 - A request outlasts a run that's called off, and a `replace` or a `remove` that's refused.
+- A request is held back by rule 8 if another chore is ready, and has been at every start since this one's last. It doesn't hold up later requests meanwhile.
+- Once a request is dropped, its chore has its usual place in line. Waiting that it did before it was due no longer counts for rule 8.
 - A start that was saved before there was `chores run` never holds a request back under rule 8, since the file doesn't say who was ready then.
 - A chore's checks run in order, and stop at the first that fails. They don't run while it's waiting for anything else.
 - A check that takes over 30 seconds has failed. Whatever a check leaves running is killed.

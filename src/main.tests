@@ -952,13 +952,14 @@ fn run_as_stranger(arguments: Str) -> CommandResult {
 }
 
 test "another user can't change a chore, or tell whether it exists" {
-  request = each("status", "late", "show a", "remove a", "replace a evil --every 1d --grace 6h")
+  request =
+    each("status", "late", "show a", "run a", "remove a", "replace a evil --every 1d --grace 6h")
   on_laptop(() => {
     _ = start_daemon()
     without_chore = run_as_stranger(request)
     add("a")
     expect run_as_stranger(request) == without_chore
-    expect chores("show a").starts_with("command     a\n")
+    expect chores("show a").starts_with("command     a\n") and started() == ""
   })
 }
 
@@ -1715,5 +1716,17 @@ test "a request is answered without waiting for its run's start to be saved" {
     set_disk_fault(:ok)
     wait(10m)
     expect started() == "backup"
+  })
+}
+
+test "several clients that ask for a waiting chore at once get one run between them" {
+  on_laptop(() => {
+    _ = start_sync()
+    simulate(only: [], () => {
+      expect tasks.map_index(3, _ => chores("run a")).all(reply => reply == "asked for a\n")
+    })
+
+    wait(10m)
+    expect started() == "sync a tidy"
   })
 }

@@ -198,7 +198,14 @@ test "a removed chore's run isn't credited to a new chore of the same name" {
   expect schedule.advance(quiet(1s)) == :run("a", daily("new"))
 }
 
-type Step = pass_hours(u8) | set_load(is_low: Bool) | set_power(Bool) | set_broken(Bool)
+type Index = Int where 0 <= it < 3
+
+type Step =
+  | pass_hours(u8)
+  | set_load(is_low: Bool)
+  | set_power(Bool)
+  | set_broken(Bool)
+  | ask(Index)
 
 data Job { name: Name, period: Duration, grace: Duration, needs_power: Bool }
 
@@ -212,7 +219,7 @@ const jobs: List<Job> = [
 // failures in a row, so a rest is always over by the next step.
 test "the chores that run, and their order, match a plain model" (steps: List<Step>) {
   var schedule = schedule_of([]), due = Map<Text, Duration>(), failures = 0
-  var starts = Map<Text, Duration>()
+  var starts = Map<Text, Duration>(), asked = Set<Text>()
   for job in jobs {
     checks: List<ShellLine> = if job.needs_power { ["power"] } else { [] }
     schedule.add(
@@ -231,33 +238,45 @@ test "the chores that run, and their order, match a plain model" (steps: List<St
       :set_load(value) => is_low = value
       :set_power(value) => has_power = value
       :set_broken(value) => is_broken = value
+      :ask(_) => {}
     }
 
-    var failing = List<Text>(), expected = List<Text>()
-    if not has_power { failing.push("power") }
-    if is_broken and failures < 3 { failing.push("index") }
-    line = jobs.sorted_by(job => {
-      start = starts.get(job.name) else -1h
-      (max(due[job.name], start), start >= due[job.name])
-    })
-
-    for job in line {
-      late = now - due[job.name]
-      if late < 0s or (not is_low and late < job.grace) or (job.needs_power and not has_power) {
-        continue
-      }
-
-      expected.push(job.name)
-      starts[job.name] = now
-      if not failing.has(job.name) { due[job.name] = now + job.period }
-      if job.name == "index" {
-        failures = if failing.has("index") { failures + 1 } else { 0 }
-      }
-    }
-
+    // A request is made once the chores that were ready have had their turns.
     schedule.begin_round()
-    started = schedule.play(if is_low { quiet(now) } else { busy(now) }, failing)
-    expect started.words().filter(word => word != "power").join(" ") == expected.join(" ")
+    for is_asking in [false, true] {
+      if is_asking {
+        :ask(index) = step else break
+        schedule.ask(jobs[index].name)
+        asked.add(jobs[index].name)
+      }
+
+      var failing = List<Text>(), expected = List<Text>()
+      if not has_power { failing.push("power") }
+      if is_broken and failures < 3 { failing.push("index") }
+      line = jobs.sorted_by(job => {
+        start = starts.get(job.name) else -1h
+        (not asked.has(job.name), max(due[job.name], start), start >= due[job.name])
+      })
+
+      for job in line {
+        late = now - due[job.name]
+        is_its_time = not is_asking and late >= 0s and (is_low or late >= job.grace)
+        if not (is_its_time or asked.has(job.name)) or (job.needs_power and not has_power) {
+          continue
+        }
+
+        expected.push(job.name)
+        _ = asked.swap_remove(job.name)
+        starts[job.name] = now
+        if not failing.has(job.name) { due[job.name] = now + job.period }
+        if job.name == "index" {
+          failures = if failing.has("index") { failures + 1 } else { 0 }
+        }
+      }
+
+      started = schedule.play(if is_low { quiet(now) } else { busy(now) }, failing)
+      expect started.words().filter(word => word != "power").join(" ") == expected.join(" ")
+    }
   }
 }
 
@@ -404,4 +423,69 @@ test "setting the clock back doesn't let requests shut a chore out" {
   expect schedule.rewind(at(1h))
   schedule.ask("a")
   expect schedule.play(quiet(1h)) == "old a"
+}
+
+// What happens during one command: who is asked for, and how it ends.
+type Turn { requests: [Index?; 2], ends: TurnEnd }
+type TurnEnd = success | failure | next_day | restart
+
+// `by` has started since `waiting` became ready. If that wasn't due then, it had been asked for.
+data Overtaking { waiting: Text, by: Text, was_due: Bool }
+
+test "however chores are asked for, none starts twice ahead of a ready one" (turns: [Turn; 30]) {
+  names: List<Name> = ["a", "b", "c"]
+  var schedule = schedule_of([("a", due_at(0s)), ("b", due_at(0s)), ("c", checked(0s, ["power"]))])
+  var now = 0s, overtakings = List<Overtaking>(), asked = Set<Text>()
+  for turn in turns {
+    now += 1m
+    ready = names.filter(name => {
+      chore = schedule.chores[name]
+      is_its_time = chore.overdue(at(now)) >= 0s and chore.rest_left(at(now)) is none
+      (is_its_time or asked.has(name)) and not schedule.failed_checks.has(name)
+    })
+
+    overtakings.retain(past => ready.has(past.waiting))
+    launch = schedule.advance(quiet(now))
+    expect (launch is none) == ready.is_empty()
+    if launch is some(:run(name, _)) {
+      expect ready.has(name) and not overtakings.any(past => past.by == name)
+      _ = asked.swap_remove(name)
+      overtakings.retain(past => past.waiting != name)
+      for other in ready {
+        was_due = schedule.chores[other].overdue(at(now)) >= 0s
+        if other != name {
+          overtakings.push(Overtaking { waiting: other, by: name, was_due })
+        }
+      }
+    }
+
+    for request in turn.requests {
+      name = names[request else continue]
+      schedule.ask(name) catch :already_running { continue }
+      asked.add(name)
+    }
+
+    if turn.ends is :restart {
+      schedule = Schedule.new(schedule.chores)
+      schedule.record_restart()
+      asked.clear()
+      overtakings.retain(past => past.was_due)
+    } else if launch is not none {
+      schedule.finish(ended(now, :exited(if turn.ends is :failure { 1 } else { 0 })))
+    }
+
+    if turn.ends is :next_day {
+      now += 24h
+      schedule.begin_round()
+    }
+  }
+}
+
+test "a chore whose request is dropped has its usual place, even if it was passed over" {
+  var schedule = schedule_of([("a", due_at(2h)), ("b", due_at(0s))])
+  for name in ["b", "a"] { schedule.ask(name) }
+  _ = schedule.advance(quiet(1h))
+  var restarted = Schedule.new(schedule.chores)
+  restarted.record_restart()
+  expect restarted.play(quiet(3h)) == "b a"
 }

@@ -72,6 +72,19 @@ def test_many_clients_beside_a_silent_one():
     assert len(ask(request="status")["text"].splitlines()) == 301
 
 
+def test_many_requests():
+    names = [f"c{n}" for n in range(300)]
+    assert add("gate", command="until [ -e open ]; do sleep 0.1; done")["ok"]
+    assert ask(request="run", name="gate") == {"ok": True, "text": "asked for gate"}
+    wait_for(lambda: "running for" in ask(request="show", name="gate")["text"])
+    expect_refusal(ask(request="run", name="gate"), "gate is already running")
+    with ThreadPoolExecutor(100) as pool:
+        assert all(pool.map(lambda name: ask(request="run", name=name)["ok"], names * 2))
+    assert ask(request="status")["text"].count("waiting for gate to finish (asked for)\n") == 300
+    open("open", "w").close()
+    wait_for(lambda: ask(request="status")["text"].count("not due yet\n") == 301)
+
+
 environment = {**os.environ, "HOME": os.getcwd(), "XDG_STATE_HOME": os.getcwd()}
 daemon = subprocess.Popen([os.environ["PROGRAM"], "daemon", "--settle", "1h"], env=environment)
 try:
@@ -80,6 +93,7 @@ try:
     test_bad_requests()
     test_largest_request()
     test_many_clients_beside_a_silent_one()
+    test_many_requests()
 finally:
     daemon.terminate()
     assert daemon.wait() == 0

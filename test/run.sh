@@ -38,6 +38,18 @@ touch home/plugged-in
 wait_for shows backup 'not due yet'
 test "$(stat -c %a home/.local/state/chores/chores.json)" = 600
 
+# A chore that's asked for runs though it isn't due, but only once its check passes.
+"$PROGRAM" add fresh 'echo ran >> fresh' --every 1d --grace 1h --check 'cat mounted'
+touch home/mounted
+wait_for shows fresh 'not due yet'
+rm home/mounted
+test "$("$PROGRAM" run fresh)" = "asked for fresh"
+wait_for shows fresh 'No such file or directory (asked for)'
+test "$(wc -l < home/fresh)" = 1
+touch home/mounted
+wait_for shows fresh 'not due yet'
+test "$(wc -l < home/fresh)" = 2
+
 # Failures are told apart, and only the end of a flood of output is kept.
 "$PROGRAM" add missing no-such-program --every 1d --grace 0s
 "$PROGRAM" add crash 'kill -KILL $$' --every 1d --grace 0s
