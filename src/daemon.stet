@@ -187,6 +187,12 @@ fn Daemon.follow_schedule(edit self) {
       @schedule.chores.get(name) is some(chore) and is_rewound(was, chore, observed.now)
     })
 
+  // A request is used up just when its run's command is started, so it outlasts being called off.
+  claim Shell.start called or identical(@schedule.asked, old @schedule.asked)
+  claim after Shell.start(_, launch) returned _ {
+    if launch is :run(name, _) { not @schedule.asked.has(name) }
+  }
+
   // No time is spent on a save between the last look at the clocks and a run.
   claim before Shell.start(_, launch) {
     if launch is :run(_, definition) {
@@ -226,6 +232,7 @@ fn Daemon.follow_schedule(edit self) {
 
   if is_told_to_stop() { return }
   conditions = @observe()
+  prove if old @schedule.activity is :stopping { @schedule.activity is :stopping }
   if @schedule.activity is :stopping { @shell.stop() }
   earlier = @schedule
   launch = @schedule.advance(conditions) else return
@@ -234,7 +241,10 @@ fn Daemon.follow_schedule(edit self) {
     if @must_call_off(definition) {
       @is_disk_slow = Clock.monotonic() - @last_reading.steady > max_gap_in_checks
       @schedule = earlier  // The next `observe` forgets any passes that have gone stale.
-      return @save()
+      @save()
+      prove store.save failed _
+        or (last store.save(_, saved) returned _ and identical(saved, @schedule.chores))
+      return
     }
   }
 
@@ -422,6 +432,15 @@ fn Daemon.observe(edit self) -> Conditions {
     @schedule.activity == old @schedule.activity
   }
 
+  // A command that has been given up stays so, and a request outlasts a sleep.
+  claim if old @schedule.activity is :stopping { @schedule.activity is :stopping }
+  claim identical(@schedule.asked, old @schedule.asked)
+
+  // No chore changes, except that dates in the future are pulled back.
+  claim every name, was in old @schedule.chores {
+    @schedule.chores.get(name) is some(chore) and is_rewound(was, chore, result.now)
+  }
+
   // Each stretch of time between two readings is counted toward `--patience`, once.
   claim if @options.alerts is not none {
     last alerts.count_times_late(was, chores, earlier, later) returned times
@@ -465,6 +484,18 @@ fn Daemon.answer(edit self, request: Request) -> Reply {
   claim before Schedule.add(name: name) { request is :add(entry) and name == entry.name }
   claim before Schedule.replace(name: name) { request is :replace(entry) and name == entry.name }
   claim before Schedule.remove(name: name) { request is :remove(named) and name == named.name }
+  claim before Schedule.ask(name: name) { request is :run(named) and name == named.name }
+
+  // A request for a run is acknowledged just if it's taken, and needs no save. It changes no chore,
+  // except that reading the clock pulls back any dates that are in the future.
+  claim if request is :run(named) {
+    result.ok == @schedule.asked.has(named.name)
+      and result.ok == (Schedule.ask returned _)
+      and store.save never called
+      and every name, was in old @schedule.chores {
+        @schedule.chores.get(name) is some(chore) and is_rewound(was, chore, @last_reading.wall)
+      }
+  }
 
   // A change is only acknowledged once chores that include it have been saved.
   claim if result.ok and request is :add(entry) | :replace(entry) {

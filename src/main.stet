@@ -122,7 +122,7 @@ claim never uses Net.read except [
   shell.Output.read,
 ]
 
-// Chores are only added, replaced or removed in answer to a request from such a connection.
+// Chores are only added, replaced, removed or asked for by a request from such a connection.
 claim before daemon.Daemon.answer(_, request) {
   last control.Server.receive returned some(call) and request == call.request
 }
@@ -130,6 +130,7 @@ claim before daemon.Daemon.answer(_, request) {
 claim never uses schedule.Schedule.add except [daemon.Daemon.answer]
 claim never uses schedule.Schedule.replace except [daemon.Daemon.answer]
 claim never uses schedule.Schedule.remove except [daemon.Daemon.answer]
+claim never uses schedule.Schedule.ask except [daemon.Daemon.answer]
 
 // Nothing overwrites the saved chores but the two methods whose claims say what they save.
 claim never uses io.save_private except [daemon.Daemon.save, daemon.Daemon.change]

@@ -118,6 +118,13 @@ pub type Schedule {
     identical(@in_alert, old @in_alert)
   }
 
+  // A request is for a chore that's in the schedule, and none stands while that chore runs.
+  claim every name, number in @asked { @chores.has(name) and number < @request_count }
+  claim if @activity is :running(name, _) { not @asked.has(name) }
+
+  // No request is made or dropped, except by the methods that say exactly when.
+  claim every pub method except [ask, advance, replace, remove] { identical(@asked, old @asked) }
+
 // Every entry but this one is as it was, and no other has appeared.
 spec fn differ_only_at<T: Equal>(name: Name, was: Map<Name, T>, now: Map<Name, T>) -> Bool {
   every other: Name { other == name or now.get(other) == was.get(other) }
@@ -126,6 +133,7 @@ spec fn differ_only_at<T: Equal>(name: Name, was: Map<Name, T>, now: Map<Name, T
 pub fn Schedule.new(take chores: Chores) -> Schedule {
   claim identical(result.chores, chores)
   claim result.activity is :idle and result.failed_checks.is_empty() and result.in_alert.is_empty()
+  claim result.asked.is_empty()
 
   Schedule { chores }
 }
@@ -170,7 +178,8 @@ pub fn Schedule.replace(edit self, name: Name, take definition: Definition) {
     @chores.get(name) is some(chore) and chore.definition == definition and chore.failures is none
   }
 
-  claim if succeeds { not @failed_checks.has(name) }
+  claim if succeeds { not @failed_checks.has(name) and not @asked.has(name) }
+  claim differ_only_at(name, old @asked, @asked)
   claim differ_only_at(name, old @failed_checks, @failed_checks)
   claim if attempted(old @activity) != name { @activity == old @activity }
   claim has_command(@activity) == has_command(old @activity)
@@ -195,6 +204,7 @@ pub fn Schedule.remove(edit self, name: Name) {
   claim succeeds == (old @chores).has(name)
   claim if fails { identical(self, old self) }
   claim not @chores.has(name) and differ_only_at(name, old @chores, @chores)
+  claim not @asked.has(name) and differ_only_at(name, old @asked, @asked)
   claim differ_only_at(name, old @failed_checks, @failed_checks)
   claim if attempted(old @activity) != name { @activity == old @activity }
 
@@ -216,6 +226,19 @@ pub fn Schedule.remove(edit self, name: Name) {
 
 // Asks for one run of a chore, which then waits for nothing but its checks and its turn.
 pub fn Schedule.ask(edit self, name: Name) {
+  spec is_running = old @activity is :running(active, _) and active == name
+  claim succeeds == ((old @chores).has(name) and not is_running)
+  claim if fails or (old @asked).has(name) { identical(self, old self) }
+  claim differ_only_at(name, old @asked, @asked)
+  claim differ_only_at(name, old @failed_checks, @failed_checks)
+
+  // A new request goes behind all that stand, and its chore's checks get another try.
+  claim if succeeds and not (old @asked).has(name) {
+    not @failed_checks.has(name)
+      and @asked.get(name) is some(number)
+      and every _, earlier in old @asked { earlier < number }
+  }
+
   if not @chores.has(name) { fail Refusal.no_such_chore }
   if @activity is :running(active, _) and active == name { fail Refusal.already_running }
   if @asked.has(name) { return }
@@ -251,18 +274,68 @@ pub fn Schedule.obstacle(self, name: Name, chore: Chore, conditions: Conditions)
   :check(try @failed_checks.get(name))
 }
 
+// For the claims: this chore's last start went ahead of a chore that's still ready.
+spec fn Schedule.has_had_turn(self, name: Name, conditions: Conditions) -> Bool {
+  opaque
+  @chores.get(name)?.last_start is some(started) and any waiting, other in @chores {
+    other.passed_over is some(at)
+      and at <= started
+      and @obstacle(waiting, other, conditions) is none
+  }
+}
+
+// For the claims: nothing holds this chore's request back.
+spec fn Schedule.may_go_first(self, name: Name, conditions: Conditions) -> Bool {
+  @asked.has(name) and not @failed_checks.has(name) and not @has_had_turn(name, conditions)
+}
+
 // Returns the chore whose turn it is, if any is ready.
 pub fn Schedule.next(self, conditions: Conditions) -> Name? {
+  claim if result is some(chosen) {
+    @chores.get(chosen) is some(chore) and @obstacle(chosen, chore, conditions) is none
+  } else {
+    every name, chore in @chores { @obstacle(name, chore, conditions) is not none }
+  }
+
+  // Requests go first, in the order of asking.
+  claim every name, number in @asked {
+    if @may_go_first(name, conditions) {
+      result is some(chosen) and @asked.get(chosen) is some(first) and first <= number
+    }
+  }
+
+  // Nothing goes ahead of its place in line but a chore that's asked for and hasn't had its turn.
+  claim if result is some(chosen) {
+    @may_go_first(chosen, conditions) or @first_in_line(conditions) == chosen
+  }
+
   @first_asked(conditions) else @first_in_line(conditions)
 }
 
 // Returns the chore that was asked for first, of those that aren't blocked. One that has already
 // started ahead of a chore that's still ready has to wait, or requests could shut that chore out.
 fn Schedule.first_asked(self, conditions: Conditions) -> Name? {
+  claim if result is some(chosen) { @may_go_first(chosen, conditions) }
+  claim every name, number in @asked {
+    if @may_go_first(name, conditions) {
+      result is some(chosen) and @asked.get(chosen) is some(first) and first <= number
+    }
+  }
+
   if @asked.is_empty() { return none }
   passed_over = @first_passed_over(conditions)
   var best: (Name, Size)? = none
   for name, number in @asked {
+    invariant if best is some((chosen, first)) {
+      @may_go_first(chosen, conditions) and @asked.get(chosen) == first
+    }
+
+    invariant every seen, other in @asked {
+      if not _rest.has(seen) and @may_go_first(seen, conditions) {
+        best is some((_, first)) and first <= other
+      }
+    }
+
     if @failed_checks.has(name) { continue }
     if passed_over is some(at) and @chores[name].last_start is some(started) and started >= at {
       continue
@@ -277,6 +350,16 @@ fn Schedule.first_asked(self, conditions: Conditions) -> Name? {
 
 // Returns the time of the earliest start that went ahead of a chore that's still ready.
 fn Schedule.first_passed_over(self, conditions: Conditions) -> Moment? {
+  claim every name, chore in @chores {
+    if chore.passed_over is some(at) and @obstacle(name, chore, conditions) is none {
+      result is some(earliest) and earliest <= at
+    }
+  }
+
+  claim result is none or any name, chore in @chores {
+    chore.passed_over == result and @obstacle(name, chore, conditions) is none
+  }
+
   var earliest: Moment? = none
   for name, chore in @chores {
     at = chore.passed_over else continue
@@ -383,7 +466,15 @@ pub fn Schedule.advance(edit self, conditions: Conditions) -> Launch? {
   claim every check in @passed { (old @passed).has(check) }
   claim if result is none and has_command(old @activity) { identical(self, old self) }
 
-  // Each run is recorded as that chore's start, and a check isn't.
+  // A run uses up its own chore's request, and nothing else uses one up.
+  claim if result is some(:run(name, _)) {
+    not @asked.has(name) and differ_only_at(name, old @asked, @asked)
+  } else {
+    identical(@asked, old @asked)
+  }
+
+  // Each run is recorded as that chore's start, and a check isn't. Of the others, it only notes who
+  // was passed over.
   claim if result is some(:run(name, _)) {
     (every other, _ in @chores { (old @chores).has(other) }) and every other, was in old @chores {
       is_ready = (old self).obstacle(other, was, conditions) is none
@@ -411,21 +502,31 @@ pub fn Schedule.advance(edit self, conditions: Conditions) -> Launch? {
     return :check(check)
   }
 
-  @end_attempt(:running(name, conditions.now))
+  prove definition.checks.is_empty() or @passed.has(definition.checks[0])
+  prove definition.checks.is_empty() or old @activity == :between_checks(name)
   ready = @ready(conditions)
-  for other, edit chore in @chores {
-    if other == name {
-      chore.record_start(conditions.now)
-    } else {
-      chore.record_other_start(ready.has(other), conditions.now)
-    }
-  }
-
+  pass_over(edit @chores, ready, conditions.now)
+  @chores[name].record_start(conditions.now)
   _ = @asked.swap_remove(name)
+  @end_attempt(:running(name, conditions.now))
   :run(name, definition)
 }
 
+// Notes which chores were ready at a start. The one that starts then forgets its note.
+fn pass_over(edit chores: Chores, ready: Set<Name>, now: Moment) {
+  claim every name, _ in chores { (old chores).has(name) }
+  claim every name, was in old chores {
+    chores.get(name) is some(chore) and is_after_other_start(was, chore, ready.has(name), now)
+  }
+
+  for name, edit chore in chores { chore.record_other_start(ready.has(name), now) }
+}
+
 fn Schedule.ready(self, conditions: Conditions) -> Set<Name> {
+  claim every name, chore in @chores {
+    result.has(name) == (@obstacle(name, chore, conditions) is none)
+  }
+
   var names = Set<Name>()
   for name, chore in @chores {
     if @obstacle(name, chore, conditions) is none { names.add(name) }
@@ -436,7 +537,7 @@ fn Schedule.ready(self, conditions: Conditions) -> Set<Name> {
 
 fn Schedule.end_attempt(edit self, take activity: Activity) {
   proved require activity is :idle | :stopping
-    or (activity is :running(name, _) and @chores.has(name))
+    or (activity is :running(name, _) and @chores.has(name) and not @asked.has(name))
 
   @passed.clear()
   @activity = activity
