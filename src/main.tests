@@ -1547,8 +1547,8 @@ test "a request skips the rest after a failure, and its run is counted as usual"
 }
 
 // Returns while `sync` is running. `tidy` is waiting for it, and `a` and `b` aren't due.
-fn start_sync() -> HostProcess {
-  script("sync", takes: 3s)
+fn start_sync(takes: Duration = 3s) -> HostProcess {
+  script("sync", takes: takes)
   for name in ["tidy", "a", "b"] { script(name, takes: 0s) }
   save_chores([
     saved_chore("sync", 72h),
@@ -1721,7 +1721,7 @@ test "a request is answered without waiting for its run's start to be saved" {
 
 test "several clients that ask for a waiting chore at once get one run between them" {
   on_laptop(() => {
-    _ = start_sync()
+    _ = start_sync(takes: 5m)  // A simulation can hold a client up for seconds.
     simulate(only: [], () => {
       expect tasks.map_index(3, _ => chores("run a")).all(reply => reply == "asked for a\n")
     })
