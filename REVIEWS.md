@@ -32,3 +32,34 @@ I saw each of these, and each may be what you want. The likeliest to hurt are fi
    - A clock that's a year behind for a minute makes a chore run early, on a busy machine.
    - With a standard error that nobody reads, the daemon stopped answering after about 4,400 lines.
    - A running command shows in `ps`, and the daemon starts although anyone can write in the folder above its own.
+
+## 2027-01-06, a second look, at 1f04e11
+The code is the same as in the review above, so I looked elsewhere, with the built program and real processes:
+- **How the daemon is started:** from a terminal that's then closed, with its streams closed or its log on a full device, with signals ignored or blocked, under several umasks, with odd values of HOME and XDG_STATE_HOME, and with its program and working folder deleted under it.
+- **What a command gets and does:** its environment, descriptors and signals, and commands that read the terminal, stop themselves, signal their own group or crash.
+- **Input:** a check or an option that's given twice, other ways to write a time, repeated and null fields in a request, and file names that aren't UTF-8.
+- **Saving:** 300 commands of awkward characters read back after a restart, 120 SIGKILLs among 1,263 acknowledged adds, and real saves with a failing fsync. No acknowledged chore was lost.
+- **Leaks:** memory and descriptors didn't grow over thousands of checks, alerts and requests.
+
+I didn't try a second user or a real sleep. I found one more bug.
+
+### Bug: a check that's listed twice is skipped the second time, so the chore starts while it fails
+**Input.** Start `chores daemon --settle 0s` on a quiet machine, and make the file `plugged` in the home folder. Add a backup that tests for power before a slow check, to spare the battery, and again last, as README.md advises:
+
+    chores add backup 'touch ran' --every 1d --grace 6h \
+      --check 'test -e plugged' --check 'sleep 3' --check 'test -e plugged'
+
+A second later, delete `plugged`.
+
+**The right answer.** The third check fails, so `backup` is blocked and `ran` isn't made. SPEC.md says that a chore "never starts when a required check fails", and README.md that each `--check` has to exit with 0 just before the run, and that checks run once each, in order. If a repeat isn't allowed, `add` should refuse it.
+
+**What it did.** `backup` ran unplugged, and succeeded. The third check was never run, though `add` took it without a word and `show` lists all three. With one more space in the third check, it's run, and `backup` is blocked. So this isn't the known limit that earlier passes grow older: here the check for power is last.
+
+### For the owner to decide
+I saw each of these, and each may be what you want. The likeliest to hurt are first.
+
+1. **Stopping the daemon and starting it at once can leave none running.** While a run is cleaning up after SIGTERM, a new daemon exits with "the daemon is already running", and then the old one exits too. A script that restarts it has to wait for the old one.
+2. **Two copies of a chore can run at once after `kill -9 $(pidof /path/to/chores)`.** That also kills the helper process that tracks the run, so the run's own children carry on, and the next daemon starts the chore again beside them, against rule 5. SIGKILL to the daemon alone ends the run, as it should.
+3. **A `remove` that's refused can still take effect.** Make the fsync of the state folder fail, with `strace -f -e inject=fsync:error=EIO:when=2 -p PID`. `chores remove backup` says that it "wasn't removed", and `status` lists it. If the daemon is then killed before it saves again, the next one has no `backup`. NOTES.md says that such a change "changes nothing".
+4. **If only the socket is deleted, the daemon is out of reach until it's restarted.** `chores status` asks "is `chores daemon` running?", and `chores daemon` says that it already is. Deleting only the lock doesn't let a second one start.
+5. **A run whose shell dies of a signal takes its helpers with it.** With `setsid helper & sleep 0.2; kill -SEGV $$` the helper is killed, and with `exit 1` it isn't. NOTES.md says that they're left alone unless the run was stopped.
