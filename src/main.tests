@@ -1495,6 +1495,10 @@ fn shown(name: Str, label: Str) -> Text? {
   row.trim_prefix(label).trim()
 }
 
+fn expect_state(name: Str, beginning: Str) {
+  expect shown(name, "state") is some(state) and state.starts_with(beginning)
+}
+
 test "a chore that isn't due runs once when it's asked for, and is then due a period later" {
   on_laptop(() => {
     script("backup", takes: 0s)
@@ -1728,5 +1732,29 @@ test "several clients that ask for a waiting chore at once get one run between t
 
     wait(10m)
     expect started() == "sync a tidy"
+  })
+}
+
+test "a check that's listed again after a slow one is run again, and can block its chore" {
+  on_laptop(() => {
+    for line in ["power", "backup"] { script(line, takes: 0s) }
+    script("slow", takes: 3s)
+    _ = start_settled()
+    _ = chores("add backup backup --every 1d --grace 0s --check power --check slow --check power")
+    wait(1s)
+    script("power", exit_code: 1, takes: 0s)
+    wait(3s)
+    expect started() == "power slow power"
+    expect_state("backup", "blocked, as the check `power` exited with 1")
+  })
+}
+
+test "a check that's listed twice in a row is run twice" {
+  on_laptop(() => {
+    for line in ["power", "backup"] { script(line, takes: 0s) }
+    _ = start_settled()
+    _ = chores("add backup backup --every 1d --grace 0s --check power --check power")
+    wait(1s)
+    expect started() == "power power backup"
   })
 }
