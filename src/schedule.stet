@@ -422,11 +422,11 @@ pub fn Schedule.advance(edit self, conditions: Conditions) -> Launch? {
   claim (result is none) == (has_command(old @activity) or (old self).next(conditions) is none)
   claim has_command(@activity) == (has_command(old @activity) or result is not none)
 
-  // Only the next chore runs, and only once every one of its checks has passed.
+  // Only the next chore runs, and only once its whole list of checks has passed, in order.
   claim if result is some(:run(name, definition)) {
     (old self).next(conditions) == name
       and @chores.get(name)?.definition == definition
-      and definition.checks.all(check => (old @passed).has(check))
+      and (old @passed).keys() == definition.checks
       and @activity == :running(name, conditions.now)
   }
 

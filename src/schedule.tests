@@ -111,6 +111,27 @@ test "a chore's checks run in order before each of its runs" {
   expect schedule.play(quiet(24h)) == "power wifi backup"
 }
 
+type Probe = power | wifi | disk
+
+test "any list of checks is run as it's written, up to the first that fails" (
+  probes: List<Probe>,
+  failing_at: u8?,
+) {
+  checks: List<ShellLine> = probes.map(probe => "{probe.name}")
+  var schedule = schedule_of([("a", checked(0s, checks))])
+  for index, check in checks {
+    expect schedule.advance(quiet(0s)) == :check(check)
+    is_failing = failing_at is some(position) and position == index
+    schedule.finish(ended(0s, :exited(if is_failing { 1 } else { 0 })))
+    if is_failing {
+      expect schedule.advance(quiet(0s)) is none
+      return
+    }
+  }
+
+  expect schedule.advance(quiet(0s)) is some(:run(_, _))
+}
+
 test "a failed check stops a chore however late it is, and a pass isn't kept" {
   var schedule = schedule_of([("backup", checked(0s, ["power", "wifi"]))])
   expect schedule.play(quiet(24h * 365), failing: ["wifi"]) == "power wifi"
