@@ -1,11 +1,10 @@
 # Notes
 
 ## Open questions about the spec
-- Should `chores run` skip a chore's checks? The ticket says "whatever it was waiting for", but doesn't name checks, so rule 1 stands. They're run, and the request waits until they pass.
-- Should `chores run` give a chore a second turn ahead of one that has been ready all along? The ticket says that it "goes next", but doesn't name rule 8, so that stands too. In just that case, the request waits until the other has started or is no longer ready.
+None.
 
 ## Rules that must always hold
-1. A chore never starts unless all of its checks have just passed, however late it is, and even if it's asked for.
+1. A chore never starts unless every check in its list has just been run and has passed, however late it is, and even if it's asked for.
 2. However many periods I missed, a chore catches up with one run, and then waits a whole period, unless it's asked for.
 3. Only a successful run resets a chore's age.
 4. A chore waits for low load during its grace time, unless it's asked for, and no longer.
@@ -30,7 +29,7 @@
 - A request is held back by rule 8 if another chore is ready, and has been at every start since this one's last. It doesn't hold up later requests meanwhile.
 - Once a request is dropped, its chore has its usual place in line. Waiting that it did before it was due no longer counts for rule 8.
 - A start that was saved before there was `chores run` never holds a request back under rule 8, since the file doesn't say who was ready then.
-- A chore's checks run in order, and stop at the first that fails. They don't run while it's waiting for anything else.
+- A chore's checks run in order, each as often as it's listed, and stop at the first that fails. They don't run while it's waiting for anything else.
 - A check that takes over 30 seconds has failed. Whatever a check leaves running is killed.
 - If the daemon is paused for over a minute during a chore's checks, as by Ctrl-Z, they start over.
 - A run's start is saved just before its command begins. If the daemon is told to stop or the machine sleeps during that save, the run is called off, and the chore keeps its place. A crash between the save and the command counts as a start.

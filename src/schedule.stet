@@ -53,8 +53,8 @@ pub type Launch = check(ShellLine) | run(name: Name, definition: Definition)
 pub type Schedule {
   pub readonly chores: Chores,
   pub readonly activity: Activity = :idle,
-  // The checks that have passed in the present attempt to start a chore.
-  pub readonly passed: Set<ShellLine> = Set(),
+  // The checks that have passed in the present attempt to start a chore, in order.
+  pub readonly passed: List<ShellLine> = [],
   // These chores sit out the rest of the round, so that those behind them get a turn.
   pub readonly failed_checks: Map<Name, FailedCheck> = Map(),
   // The chores that the running alert names, less any that have since succeeded or been removed.
@@ -66,11 +66,11 @@ pub type Schedule {
   // A pass isn't kept for a later attempt.
   claim @activity is :checking(_, _) | :between_checks(_) or @passed.is_empty()
 
-  // An attempt is on a chore that's in the schedule, and only that chore's checks are run for it.
+  // An attempt is on a chore that's in the schedule, and works down that chore's list of checks.
   claim if attempted(@activity) is some(name) {
     @chores.get(name) is some(chore)
-      and (every check in @passed { chore.definition.checks.has(check) })
-      and if @activity is :checking(_, check) { chore.definition.checks.has(check) }
+      and @passed == chore.definition.checks.first_items(@passed.size)
+      and if @activity is :checking(_, check) { chore.definition.checks.get(@passed.size) == check }
   }
 
   // Only `advance` and `finish` take an attempt further. Any other method either gives it up, or
@@ -426,7 +426,7 @@ pub fn Schedule.advance(edit self, conditions: Conditions) -> Launch? {
   claim if result is some(:run(name, definition)) {
     (old self).next(conditions) == name
       and @chores.get(name)?.definition == definition
-      and (old @passed).keys() == definition.checks
+      and (definition.checks.is_empty() or old @passed == definition.checks)
       and @activity == :running(name, conditions.now)
   }
 
@@ -453,17 +453,18 @@ pub fn Schedule.advance(edit self, conditions: Conditions) -> Launch? {
 
   claim if not @passed.is_empty() { attempted(@activity) == attempted(old @activity) }
 
-  // A check is the next chore's. None is repeated within an attempt, so they come to an end.
+  // A check is the next chore's. It's the one after those that have passed, so they come to an end.
   claim if result is some(:check(check)) {
     (old self).next(conditions) is some(name)
       and @activity == :checking(name, check)
-      and not @passed.has(check)
+      and @chores.get(name) is some(chore)
+      and chore.definition.checks.get(@passed.size) == check
       and if old @activity == :between_checks(name) { identical(@passed, old @passed) }
   }
 
   // Passes aren't kept while a chore waits.
   claim @activity is not :between_checks(_)
-  claim every check in @passed { (old @passed).has(check) }
+  claim @passed.is_empty() or @passed == old @passed
   claim if result is none and has_command(old @activity) { identical(self, old self) }
 
   // A run uses up its own chore's request, and nothing else uses one up.
@@ -497,13 +498,11 @@ pub fn Schedule.advance(edit self, conditions: Conditions) -> Launch? {
 
   if @activity != :between_checks(name) { @passed.clear() }
   definition = (@chores.get(name) else panic("the next chore is in the schedule")).definition
-  if definition.checks.first_where(check => not @passed.has(check)) is some(check) {
+  if definition.checks.get(@passed.size) is some(check) {
     @activity = :checking(name, check)
     return :check(check)
   }
 
-  prove definition.checks.is_empty() or @passed.has(definition.checks[0])
-  prove definition.checks.is_empty() or old @activity == :between_checks(name)
   ready = @ready(conditions)
   pass_over(edit @chores, ready, conditions.now)
   @chores[name].record_start(conditions.now)
@@ -548,19 +547,12 @@ pub fn Schedule.finish(edit self, take outcome: Outcome) {
   require has_command(@activity)
   claim not has_command(@activity)
 
-  // The attempt only goes on after a check that exited with 0, and stays with the same chore.
+  // The attempt only goes on after a check that exited with 0, and stays with the same chore. That
+  // check counts as one pass, and nothing else counts as any.
   claim if old @activity is :checking(name, check) and outcome.ending == :exited(0) {
-    @activity == :between_checks(name) and @passed.has(check) and @passed.has_all(old @passed)
+    @activity == :between_checks(name) and @passed == old @passed + [check]
   } else {
-    @activity is :idle
-  }
-
-  // A check only counts as passed if it was the one running, and it exited with 0.
-  claim every check in @passed {
-    (old @passed).has(check)
-      or (old @activity is :checking(_, current)
-        and current == check
-        and outcome.ending == :exited(0))
+    @activity is :idle and @passed.is_empty()
   }
 
   // A success resets the age of the chore that was running, and nothing else changes any age.
@@ -606,7 +598,7 @@ pub fn Schedule.finish(edit self, take outcome: Outcome) {
   match copy @activity {
     :checking(name, check) if outcome.is_success() => {
       @activity = :between_checks(name)
-      @passed.add(check)
+      @passed.push(check)
     }
     :checking(name, command) => {
       @failed_checks[name] = FailedCheck { command, outcome }
