@@ -1,6 +1,7 @@
 // These tests run the real daemon and its clients on a simulated machine.
 import exec { Script }
 import file_details
+import io
 import net
 import sockets { Sockets }
 import streams
@@ -1756,5 +1757,60 @@ test "a check that's listed twice in a row is run twice" {
     _ = chores("add backup backup --every 1d --grace 0s --check power --check power")
     wait(1s)
     expect started() == "power power backup"
+  })
+}
+
+fn start_brisk() -> HostProcess { start_daemon("--poll 1s --settle 0s") }
+
+fn listed() -> Text {
+  chores("status").lines()[1..].map(row => "{row.cut(' ').0}").join(" ")
+}
+
+// Ways to take the state folder or its lock away from a daemon.
+type Loss = deleted | emptied | moved
+
+fn lose_folder(loss: Loss) {
+  aside: Path = "{ann_folder}.old"
+  match loss {
+    :deleted => io.remove_tree(ann_folder)
+    :emptied => for name in io.list_names(ann_folder) { io.remove("{ann_folder}/{name}") }
+    :moved => io.rename(ann_folder, aside)
+  }
+}
+
+test "a daemon whose folder is deleted exits, and leaves the new one's chores alone" {
+  on_laptop(() => {
+    for name in ["old", "backup"] { script(name, takes: 0s) }
+    first = start_brisk()
+    _ = chores("add old old --every 3s --grace 0s")
+    wait(200ms)
+    lose_folder(:deleted)
+    second = start_brisk()
+    _ = chores("add backup backup --every 1d --grace 0s")
+    expect first.wait_for_exit(1s) == 1
+    wait(5s)
+    stop(second, :shutdown)
+    _ = start_brisk()
+    expect listed() == "backup" and started() == "old backup"
+  })
+}
+
+test "a run that ends after its daemon has lost the folder isn't saved over the new chores" {
+  loss = each(Loss.emptied, Loss.moved)
+  on_laptop(() => {
+    script("old", takes: 3s)
+    first = start_settled()
+    _ = chores("add old old --every 1d --grace 0s")
+    wait(200ms)
+    lose_folder(loss)
+    second = start_settled()
+    add("backup")
+    wait(5s)
+    for daemon in [first, second] {
+      if daemon.exit_code() is none { stop(daemon, :shutdown) }
+    }
+
+    _ = start_settled()
+    expect listed() == "backup"
   })
 }
