@@ -1767,14 +1767,23 @@ fn listed() -> Text {
 }
 
 // Ways to take the state folder or its lock away from a daemon.
-type Loss = deleted | emptied | moved
+type Loss = deleted | emptied | moved | refilled | lock_deleted | lock_moved | lock_replaced
 
 fn lose_folder(loss: Loss) {
   aside: Path = "{ann_folder}.old"
+  lock: Path = "{ann_folder}/lock"
   match loss {
     :deleted => io.remove_tree(ann_folder)
     :emptied => for name in io.list_names(ann_folder) { io.remove("{ann_folder}/{name}") }
     :moved => io.rename(ann_folder, aside)
+    :refilled => {
+      io.rename(ann_folder, aside)
+      io.make_private_folders(ann_folder)
+      for name in ["lock", "chores.json"] { io.rename("{aside}/{name}", "{ann_folder}/{name}") }
+    }
+    :lock_deleted => io.remove(lock)
+    :lock_moved => io.rename(lock, "{lock}.old")
+    :lock_replaced => io.save(lock, "")
   }
 }
 
@@ -1812,5 +1821,105 @@ test "a run that ends after its daemon has lost the folder isn't saved over the 
 
     _ = start_settled()
     expect listed() == "backup"
+  })
+}
+
+// What a daemon is about to do, each of which would start a command or save the chores.
+type Prospect =
+  | due_run
+  | next_check
+  | checked_run
+  | run_result
+  | alert
+  | delivery
+  | retried_save
+  | asked_run
+  | change
+
+fn chore_facing(prospect: Prospect) -> Text {
+  match prospect {
+    :due_run => succeeded("a", 24h - 2s)
+    :next_check => saved_chore("a", 1h, checks: `"power", "power"`)
+    :checked_run => saved_chore("a", 1h, checks: `"power"`)
+    :run_result => saved_chore("a", 1h)
+    :alert => saved_chore("a", 72h, checks: `"unplugged"`)
+    :delivery => saved_chore("long", 72h, more: `"runs_cut_short": 1,`)
+    :retried_save => succeeded("a", -1h)  // A date that's pulled back is saved in the next round.
+    :asked_run | :change => succeeded("a", 1h)
+  }
+}
+
+fn saved_files() -> (Text?, Text?) {
+  (read_file(state_file), read_file("/home/ann/.local/state/chores.old/chores.json"))
+}
+
+test "a daemon that has lost its folder or its lock saves and starts nothing, and exits with 1" {
+  loss = each(Loss.all)
+  prospect = each(Prospect.all)
+  is_told_to_stop = each(false, true)
+  on_laptop(() => {
+    for line in ["a", "power"] { script(line, takes: 2s) }
+    script("unplugged", exit_code: 1, takes: 2s)
+    script("long", takes: 1h)
+    script_alert(takes: 2s)
+    save_chores([chore_facing(prospect)])
+    daemon = start_daemon("--poll 5s --settle 0s --alert alert")
+    lose_folder(loss)
+    before_loss = (started(), saved_files())
+
+    if prospect is :asked_run { expect run_command("run a").exit_code == 1 }
+    if prospect is :change { expect run_command("remove a").exit_code == 1 }
+    if is_told_to_stop and daemon.exit_code() is none { daemon.signal(:term) }
+    expect daemon.wait_for_exit(5s) == 1
+    expect daemon.stderr().count("deleted, moved or replaced, so the daemon is stopping\n") == 1
+    expect (started(), saved_files()) == before_loss
+  })
+}
+
+test "a save that's under way when the folder is lost never lands on a new daemon's" {
+  loss = each(Loss.all)
+  is_paused = each(false, true)
+  on_laptop(() => {
+    first = start_daemon()
+    add("old")
+
+    // The save is held up, either before it has opened anything or just before it takes effect.
+    set_disk_fault(if is_paused { :stalled(state_file) } else { :slow(5s) })
+    client = start_command("add late late --every 1d --grace 6h")
+    wait(1s)
+    if is_paused { first.signal(:stop) }
+    set_disk_fault(:ok)
+
+    io.remove("{ann_folder}/socket")
+    lose_folder(loss)
+    if loss is :refilled { io.remove("{ann_folder}/lock") }
+    second = start_daemon()
+    was_added = run_command("add backup backup --every 1d --grace 6h").exit_code == 0
+    if is_paused { first.signal(:cont) }
+    wait(20s)
+
+    // A new daemon's save is only refused while the old one's is still in the same folder.
+    expect was_added == (is_paused or loss is :deleted | :emptied | :moved | :refilled)
+    if not was_added { add("backup") }
+    stop(second, :crash)
+    _ = start_daemon()
+    expect listed().ends_with("backup")
+    expect first.exit_code() == 1 and client.exit_code() == 1
+  })
+}
+
+test "a linked folder works, until the link leads somewhere else" {
+  on_laptop(() => {
+    for folder in ["one", "two"] { io.make_private_folders("/mnt/{folder}") }
+    io.make_private_folders("/home/ann/.local/state")
+    file_details.make_symlink("/mnt/one", ann_folder)
+    daemon = start_brisk()
+    wait(5s)
+    add("backup")
+    expect read_file("/mnt/one/chores.json") is not none
+
+    io.remove(ann_folder)
+    file_details.make_symlink("/mnt/two", ann_folder)
+    expect daemon.wait_for_exit(1100ms) == 1 and io.list_names("/mnt/two") == []
   })
 }
