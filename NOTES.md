@@ -18,6 +18,7 @@ None.
 12. However an alert behaves, it never holds up a chore or a client, or changes a chore's age or place in line.
 13. One request gives at most one run, and only of the chore that it names.
 14. Asking changes no chore's age, and makes none late.
+15. An old daemon never overwrites what a new one has saved.
 
 ## Other rules that a user would notice
 - "Most overdue" is measured in time and not in periods, so a weekly chore that's two days late is more overdue than a daily one that's one day late.
@@ -54,6 +55,9 @@ None.
 - Setting the clock by over 2 seconds is treated as a sleep. Any of a chore's dates that are then in the future are pulled back to the present, so a wrong clock can make a chore run early, but once it's corrected no chore is more than a period from being due.
 - If a run's start or result can't be saved, the run goes ahead, and the daemon keeps trying. If it crashes first, the chore has its old place and runs again.
 - If chores.json is a link that leads out of its folder, it's read, but every save fails. Link the whole folder instead.
+- A daemon that has seen its folder or lock go carries on stopping even if they're put back, and exits with 1 even if it also got SIGTERM. If the disk fails when it looks for them, that only makes a save fail.
+- A change whose save is under way when the folder or lock goes is refused, though it may be in the file. Until that save ends, a new daemon's saves in the same folder fail.
+- A save fails if chores.json is there but can't be read.
 - If the daemon's standard error is a pipe that nobody reads, the daemon waits once that's full.
 - A damaged chores.json stops the daemon from starting, and is left as it is.
 - A period, a timeout, `--late-after`, `--patience` or `--remind` is at least a second. A name has only ASCII letters, digits, dots, dashes and underscores.

@@ -8,6 +8,7 @@ import ./clocks
 import ./control { Server }
 import ./explain
 import ./load
+import ./lock { Lock }
 import ./protocol { Reply, Request }
 import ./schedule { Conditions, Name, Refusal, Schedule }
 import ./shell { Notifier, Shell }
@@ -30,6 +31,7 @@ pub data Options {
 type Daemon {
   options: Options,
   file: Path,
+  lock: Lock,
   schedule: Schedule,
   shell: Shell,
   next_round: MonotonicTime,
@@ -67,13 +69,15 @@ type Daemon {
     @no_alert_before == old @no_alert_before or Notifier.take_outcome called
   }
 
-// Serves until the task is canceled. A run that's cut short by that has no result, even if it then
-// exits with 0, so it's still due at the next start.
-pub fn run(socket: Path, file: Path, options: Options) {
+// Serves until the task is canceled or the lock is lost, and returns the exit code. A run that's
+// cut short by that has no result, even if it then exits with 0, so it's still due at the next
+// start.
+pub fn run(socket: Path, file: Path, take lock: Lock, options: Options) -> u8 {
   start = clocks.read()
   var daemon = Daemon {
     options,
     file,
+    lock,
     schedule: Schedule.new(store.read(file)),
     shell: Shell.new(options.home),
     next_round: start.steady,
@@ -86,7 +90,7 @@ pub fn run(socket: Path, file: Path, options: Options) {
 
   daemon.schedule.record_restart()
   var server = Server.listen(socket)
-  while not tasks.is_canceled() {
+  while not daemon.must_stop() {
     daemon.work()
 
     // Replies are only written during a wait. So a run that's asked for is left to the next turn,
@@ -109,6 +113,7 @@ pub fn run(socket: Path, file: Path, options: Options) {
   daemon.collect_alert()
   if daemon.needs_save { daemon.save() }
   daemon.shut_down()
+  if daemon.has_lost_lock() { 1 } else { 0 }
 }
 
 fn Daemon.time_to_wait(self, now: MonotonicTime) -> Duration {
@@ -179,7 +184,7 @@ fn Daemon.follow_schedule(edit self) {
   claim after Daemon.must_call_off returned true {
     Shell.start never called
       and (store.save failed _
-        or (last store.save(_, saved) returned _ and identical(saved, @schedule.chores)))
+        or (last store.save(_, saved, _) returned _ and identical(saved, @schedule.chores)))
   }
 
   claim Daemon.must_call_off never returned true
@@ -205,7 +210,7 @@ fn Daemon.follow_schedule(edit self) {
     if launch is :run(name, _) and not old @is_disk_slow {
       store.save failed _
         or (last Daemon.observe returned observed
-          and last store.save(_, saved) returned _
+          and last store.save(_, saved, _) returned _
           and saved.get(name)?.last_start == observed.now)
     }
   }
@@ -214,8 +219,7 @@ fn Daemon.follow_schedule(edit self) {
   // start is saved straight afterward.
   claim if @is_disk_slow and not old @is_disk_slow {
     Daemon.must_call_off returned true
-      and last Clock.monotonic returned now
-      and now - @last_reading.steady > 1m
+      and any Clock.monotonic() returned now { now - @last_reading.steady > 1m }
   }
 
   claim if old @is_disk_slow { Daemon.must_call_off never called }
@@ -227,10 +231,10 @@ fn Daemon.follow_schedule(edit self) {
 
   // A command that the schedule has given up is stopped, here or by the shutdown.
   claim if old @schedule.activity is :stopping {
-    Shell.stop called or is_told_to_stop returned true
+    Shell.stop called or Daemon.must_stop returned true
   }
 
-  if is_told_to_stop() { return }
+  if @must_stop() { return }
   conditions = @observe()
   prove if old @schedule.activity is :stopping { @schedule.activity is :stopping }
   if @schedule.activity is :stopping { @shell.stop() }
@@ -243,7 +247,7 @@ fn Daemon.follow_schedule(edit self) {
       @schedule = earlier  // The next `observe` forgets any passes that have gone stale.
       @save()
       prove store.save failed _
-        or (last store.save(_, saved) returned _ and identical(saved, @schedule.chores))
+        or (last store.save(_, saved, _) returned _ and identical(saved, @schedule.chores))
       return
     }
   }
@@ -256,20 +260,33 @@ fn Daemon.follow_schedule(edit self) {
   }
 }
 
-// Saving a run's start takes time, in which the daemon may be told to stop, or the grounds for
+// Saving a run's start takes time, in which the daemon may have to stop, or the grounds for
 // choosing that run may go stale.
-fn Daemon.must_call_off(self, definition: Definition) -> Bool {
+fn Daemon.must_call_off(edit self, definition: Definition) -> Bool {
   claim last clocks.read returned reading
     and result
-      == (is_told_to_stop returned true
+      == (Daemon.must_stop returned true
         or reading.has_jumped_since(@last_reading)
         or (definition.checks.size > 0 and reading.steady - @last_reading.steady > 1m))
 
+  is_stopping = @must_stop()  // This may wait for the disk, so the clocks are read after it.
   reading = clocks.read()
   was_held_up = reading.steady - @last_reading.steady > max_gap_in_checks
-  is_told_to_stop()
+  is_stopping
     or reading.has_jumped_since(@last_reading)
     or (was_held_up and not definition.checks.is_empty())
+}
+
+fn Daemon.must_stop(edit self) -> Bool {
+  claim Lock.confirm called
+  claim result == (@lock.is_lost or is_told_to_stop returned true)
+
+  @has_lost_lock() or is_told_to_stop()
+}
+
+fn Daemon.has_lost_lock(edit self) -> Bool {
+  @lock.confirm() catch _ {}  // Chores still run on a disk that's failing.
+  @lock.is_lost
 }
 
 // A claim can ask about this, and not about `tasks.is_canceled` itself.
@@ -330,7 +347,7 @@ fn Daemon.alert_if_owed(edit self) {
   claim alerts.owed called
     or @options.alerts is none
     or Notifier.is_busy returned true
-    or is_told_to_stop returned true
+    or Daemon.must_stop returned true
     or (Daemon.observe called and @last_reading.steady - @awake_since < @options.settle)
     or any Clock.monotonic() returned now {
       now < @no_alert_before
@@ -352,7 +369,7 @@ fn Daemon.alert_if_owed(edit self) {
   if is_checking and now < @next_look { return }
   @next_look = now + @options.poll
   if is_checking and @is_delivery_slow { return }
-  if @notifier.is_busy() or now < @no_alert_before or is_told_to_stop() { return }
+  if @notifier.is_busy() or now < @no_alert_before or @must_stop() { return }
   conditions = @observe()
   if not @has_settled() { return }
   names = alerts.owed(@schedule, @times_late, policy, conditions.now)
@@ -368,7 +385,7 @@ fn Daemon.collect_alert(edit self) {
       and if outcome.ending == :exited(0) {
         @no_alert_before == old @no_alert_before
           and (store.save failed _
-            or (last store.save(_, saved) returned _ and identical(saved, @schedule.chores)))
+            or (last store.save(_, saved, _) returned _ and identical(saved, @schedule.chores)))
       } else {
         last Clock.monotonic returned now and @no_alert_before == now + @options.poll
       }
@@ -395,14 +412,19 @@ fn Daemon.collect_alert(edit self) {
 
 // If this fails, the daemon carries on from memory and tries again in each round.
 fn Daemon.save(edit self) {
-  claim before store.save(file, chores) {
+  claim before store.save(file, chores, _) {
     file == old @file and identical(chores, old @schedule.chores)
   }
 
   claim @needs_save == not store.save returned _
+  claim store.save failed _
+    or (last store.save(_, saved, _) returned _ and identical(saved, @schedule.chores))
 
   @needs_save = true
-  store.save(@file, @schedule.chores) catch e { return Log.line("couldn't save the chores: {e}") }
+  store.save(@file, @schedule.chores, edit @lock) catch e {
+    return Log.line("couldn't save the chores: {e}")
+  }
+
   @needs_save = false
 }
 
@@ -499,11 +521,11 @@ fn Daemon.answer(edit self, request: Request) -> Reply {
 
   // A change is only acknowledged once chores that include it have been saved.
   claim if result.ok and request is :add(entry) | :replace(entry) {
-    last store.save(@file, saved) returned _ and saved.get(entry.name)?.definition == entry.chore
+    last store.save(@file, saved, _) returned _ and saved.get(entry.name)?.definition == entry.chore
   }
 
   claim if result.ok and request is :remove(named) {
-    last store.save(@file, saved) returned _ and not saved.has(named.name)
+    last store.save(@file, saved, _) returned _ and not saved.has(named.name)
   }
 
   // Whatever comes of it, a request to remove a running chore stops that run, and no other request
@@ -560,7 +582,7 @@ fn Daemon.change(
   apply: fn(edit Schedule) fails Refusal,
 ) -> Reply {
   claim if result.ok {
-    last store.save(_, saved) returned _ and identical(saved, @schedule.chores)
+    last store.save(_, saved, _) returned _ and identical(saved, @schedule.chores)
   }
 
   claim if not result.ok { identical(@schedule, old @schedule) }
@@ -568,7 +590,7 @@ fn Daemon.change(
 
   var changed = @schedule
   apply(edit changed) catch refusal { return protocol.refused(explain.refusal(refusal, name)) }
-  store.save(@file, changed.chores) catch e {
+  store.save(@file, changed.chores, edit @lock) catch e {
     @needs_save = true  // A save that fails may still have replaced the file.
     return protocol.refused("{name} wasn't {verb}, because saving failed: {e}")
   }

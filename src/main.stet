@@ -17,6 +17,7 @@ import ./control
 import ./daemon
 import ./explain
 import ./load
+import ./lock { Lock }
 import ./protocol { Entry, Named, Request }
 import ./schedule { Name }
 import ./shell
@@ -27,6 +28,15 @@ claim before shell.Shell.start(_, launch) inside daemon.Daemon.follow_schedule {
   last schedule.Schedule.advance returned some(chosen)
     and chosen == launch
     and shell.Shell.start never called
+}
+
+// Nothing is started without a look at the lock, or once that has been lost.
+claim before shell.Shell.start inside daemon.Daemon.follow_schedule {
+  last daemon.Daemon.must_stop returned false
+}
+
+claim before shell.Notifier.start inside daemon.Daemon.alert_if_owed {
+  last daemon.Daemon.must_stop returned false
 }
 
 // The only other processes are an alert and the `cat` that `discard_rest` starts, whose own claims
@@ -133,14 +143,15 @@ claim never uses schedule.Schedule.remove except [daemon.Daemon.answer]
 claim never uses schedule.Schedule.ask except [daemon.Daemon.answer]
 
 // Nothing overwrites the saved chores but the two methods whose claims say what they save.
-claim never uses io.save_private except [daemon.Daemon.save, daemon.Daemon.change]
+claim never uses io.update_private except [daemon.Daemon.save, daemon.Daemon.change]
+claim never uses io.update_private except [store.save]
 
 // The daemon writes no file that others can read.
 claim never uses files except [
   files.read,
   io.make_private_folders,
   io.lock,
-  io.save_private,
+  io.update_private,
   exec.start,
 ]
 
@@ -254,7 +265,7 @@ fn report_exposed(folder: Path, how: Str) -> u8 {
 }
 
 fn serve(folder: Path, options: DaemonOptions) -> u8 {
-  claim before daemon.run(_, saved, _) {
+  claim before daemon.run(_, saved, _, _) {
     is_own_folder(folder) returned true and is_out_of_reach(folder, saved) returned true
   }
 
@@ -263,8 +274,7 @@ fn serve(folder: Path, options: DaemonOptions) -> u8 {
   if not is_own_folder(folder) { return report_exposed(folder, "write in") }
   if not is_out_of_reach(folder, file) { return report_exposed(folder, "open the chores in") }
 
-  // The system releases the lock however this process ends, so it's never left stale.
-  _lock = io.lock("{folder}/lock", 0s) catch io.Error { reason: :busy, .. } {
+  lock = Lock.acquire(folder) catch io.Error { reason: :busy, .. } {
     return report_error("the daemon is already running")
   }
 
@@ -279,11 +289,15 @@ fn serve(folder: Path, options: DaemonOptions) -> u8 {
     }),
   }
 
-  _ = sockets.until_signal([:term, :int, :hup], shell.stop_grace * 3, () => {
-    daemon.run("{folder}/socket", file, daemon_options)
+  daemon.run("{folder}/socket", file, lock, daemon_options)
+}
+
+fn serve_until_signal(folder: Path, options: DaemonOptions) -> u8 {
+  (exit_code, _) = sockets.until_signal([:term, :int, :hup], shell.stop_grace * 3, () => {
+    serve(folder, options)
   })
 
-  0
+  exit_code
 }
 
 fn send(folder: Path, request: Request) -> u8 {
@@ -301,7 +315,7 @@ fn main() -> u8 {
   action = cli.read<Action>("chores") catch e { return cli.report(e) }
   folder = state_folder() catch e { return settings.report(e) }
   match action {
-    :daemon(options) => serve(folder, options) catch e { report_error("{e}") }
+    :daemon(options) => serve_until_signal(folder, options) catch e { report_error("{e}") }
     :add(name, command, options) => send(folder, :add(entry(name, command, options)))
     :replace(name, command, options) => send(folder, :replace(entry(name, command, options)))
     :remove(name) => send(folder, :remove(Named { name }))

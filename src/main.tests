@@ -1883,7 +1883,7 @@ test "a save that's under way when the folder is lost never lands on a new daemo
     first = start_daemon()
     add("old")
 
-    // The save is held up, either before it has opened anything or just before it takes effect.
+    // The save is held up, either before it has written anything or just before it takes effect.
     set_disk_fault(if is_paused { :stalled(state_file) } else { :slow(5s) })
     client = start_command("add late late --every 1d --grace 6h")
     wait(1s)
@@ -1899,7 +1899,7 @@ test "a save that's under way when the folder is lost never lands on a new daemo
     wait(20s)
 
     // A new daemon's save is only refused while the old one's is still in the same folder.
-    expect was_added == (is_paused or loss is :deleted | :emptied | :moved | :refilled)
+    expect was_added == (loss is :deleted | :emptied | :moved | :refilled)
     if not was_added { add("backup") }
     stop(second, :crash)
     _ = start_daemon()

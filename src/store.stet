@@ -3,6 +3,7 @@ import error
 import io
 import json { Json }
 import tasks
+import ./lock { Lock }
 import ./schedule { Chores }
 
 data Saved { chores: Chores }
@@ -26,13 +27,28 @@ pub fn read(file: Path) -> Chores {
   saved.chores
 }
 
-// Replaces the file durably and all at once, even if the daemon has just been told to stop.
-pub fn save(file: Path, chores: Chores) {
-  claim if succeeds { io.save_private returned _ }
-  claim before io.save_private(path, written) {
-    path == file and written == json.pretty(json.encode(Saved { chores })).bytes
+// Replaces the file durably and all at once, even if the daemon has just been told to stop. It
+// fails if the lock has been lost.
+pub fn save(file: Path, chores: Chores, edit lock: Lock) {
+  claim if succeeds { io.update_private returned _ }
+  claim before io.update_private(path, _, _, _) { path == file and last Lock.confirm returned _ }
+  claim if succeeds {
+    after io.update_private returned _ { last Lock.confirm returned _ }
   }
 
-  contents = json.pretty(json.encode(Saved { chores }))
-  tasks.uncanceled(forever, () => io.save_private(file, contents))
+  lock.confirm()
+
+  // Updates take turns, and this one's new file is in the folder before its closure runs. So if the
+  // lock is confirmed there, no later daemon's save can come before it, however long it's held up.
+  tasks.uncanceled(forever, () => io.update_private(file, wait: 0s, _ => {
+    claim if succeeds {
+      Lock.confirm returned _ and result == json.pretty(json.encode(Saved { chores })).bytes
+    }
+
+    lock.confirm()
+    json.pretty(json.encode(Saved { chores })).into_bytes()
+  }))
+
+  // A daemon that has started meanwhile won't have read this save, so it can't count.
+  lock.confirm()
 }
