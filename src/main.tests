@@ -1530,19 +1530,25 @@ test "a request on the socket runs its chore without low load, and no other" {
   })
 }
 
+// Returns a daily chore that's 5 days overdue and last failed a minute ago, as it was saved before
+// failures that were asked for were told apart.
+fn failed_before(name: Str, count: Int) -> Text {
+  more = """
+    "failures": \{ "count": {count}, "latest": \{ "at": "{ago(1m)}", "ending": \{ "exited": 1 } } },
+    """
+  saved_chore(name, 24h * 5, more: more)
+}
+
 test "a request skips the rest after a failure, and its run is counted as usual" {
   on_laptop(() => {
     script("backup", exit_code: 1, takes: 0s)
-    more = """
-      "failures": \{ "count": 9, "latest": \{ "at": "{ago(1m)}", "ending": \{ "exited": 1 } } },
-      """
-    save_chores([saved_chore("backup", 24h * 5, more: more)])
+    save_chores([failed_before("backup", 9)])
     _ = start_settled()
     ask_for("backup")
     wait(1s)
     expect shown("backup", "due") == "5d ago"
     expect shown("backup", "failures") == "10 in a row; the last exited with 1"
-    expect chores("show backup").contains("\nstate       will retry in 23h 59m")
+    expect chores("show backup").contains("\nstate       will retry in 21h 18m")
 
     script("backup", takes: 0s)
     ask_for("backup")
@@ -1921,5 +1927,59 @@ test "a linked folder works, until the link leads somewhere else" {
     io.remove(ann_folder)
     file_details.make_symlink("/mnt/two", ann_folder)
     expect daemon.wait_for_exit(1100ms) == 1 and io.list_names("/mnt/two") == []
+  })
+}
+
+test "a chore that's asked for and fails just before it's due still runs on time" {
+  on_laptop(() => {
+    script("backup", exit_code: 1, takes: 0s)
+    save_chores([succeeded("backup", 24h - 4s)])
+    _ = start_brisk()
+    _ = chores("replace backup backup --every 1d --grace 0s --late-after 2s")
+    ask_for("backup")
+    wait(200ms)
+    expect_state("backup", "not due yet, and its last run exited with 1")
+
+    script("backup", takes: 0s)
+    wait(7s)
+    expect started() == "backup backup" and shown("backup", "failures") is none
+    expect chores("late") == ""
+  })
+}
+
+test "failed requests neither lengthen a rest nor double the next, even after a restart" {
+  on_laptop(() => {
+    script("backup", exit_code: 1, takes: 0s)
+    save_chores([failed_before("backup", 1)])
+    var daemon = start_brisk()
+    for _ in 0..9 {
+      ask_for("backup")
+      wait(1s)
+    }
+
+    for how in Stop.all {
+      expect shown("backup", "failures") == "10 in a row; the last exited with 1"
+      expect_state("backup", "will retry in 3m")
+      stop(daemon, how)
+      daemon = start_brisk()
+    }
+
+    wait(4m)
+    expect shown("backup", "failures") == "11 in a row; the last exited with 1"
+    expect_state("backup", "will retry in 9m 4")
+  })
+}
+
+test "a chore that's due gets its ordinary run after one that was asked for has failed" {
+  on_laptop(() => {
+    script("sync", takes: 3s)
+    script("backup", exit_code: 1, takes: 0s)
+    save_chores([saved_chore("sync", 72h), saved_chore("backup", 48h)])
+    _ = start_brisk()
+    ask_for("backup")
+    wait(3s)
+    expect started() == "sync backup backup"
+    expect shown("backup", "failures") == "2 in a row; the last exited with 1"
+    expect_state("backup", "will retry in 4m 5")
   })
 }
