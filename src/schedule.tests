@@ -510,3 +510,29 @@ test "a chore whose request is dropped has its usual place, even if it was passe
   restarted.record_restart()
   expect restarted.play(quiet(3h)) == "b a"
 }
+
+type Spell { minutes: u8, has_request: Bool, has_restart: Bool, is_clock_set_back: Bool }
+
+// Two copies of a broken chore live through the same times, and only one is ever asked for.
+test "failed requests never change when a chore's ordinary runs come" (
+  due_in_minutes: u8,
+  spells: List<Spell>,
+) {
+  chore = after_run(1m * Int(due_in_minutes) - 24h, :exited(0))
+  var unasked = schedule_of([("a", chore)]), asked = schedule_of([("a", chore)])
+  var now = 0s, runs = 0
+  for spell in spells {
+    now += (if spell.is_clock_set_back { -10s } else { 1m }) * Int(spell.minutes)
+    _ = unasked.rewind(at(now))
+    _ = asked.rewind(at(now))
+    if spell.has_restart { asked = Schedule.new(asked.chores) }
+    if spell.has_request { asked.ask("a") }
+
+    ordinary = unasked.play(quiet(now), failing: ["a"]).count("a")
+    in_all = asked.play(quiet(now), failing: ["a"]).count("a")
+    runs += in_all
+    expect in_all == ordinary + (if spell.has_request { 1 } else { 0 })
+    expect asked.chores["a"].rest_left(at(now)) == unasked.chores["a"].rest_left(at(now))
+    expect (asked.chores["a"].failures?.count else 0) == runs
+  }
+}
