@@ -19,16 +19,18 @@ None.
 13. One request gives at most one run, and only of the chore that it names.
 14. Asking changes no chore's age, and makes none late.
 15. An old daemon never overwrites what a new one has saved.
+16. Asking never makes a chore rest longer than it would have unasked.
 
 ## Other rules that a user would notice
 - "Most overdue" is measured in time and not in periods, so a weekly chore that's two days late is more overdue than a daily one that's one day late.
 - Of two chores with the same place in line, one that hasn't started since it fell due goes before one that has. Otherwise the one that was added first does.
 - A chore that was saved before starts were recorded stands in line by its due time, until it next starts.
 - Asking for a blocked chore lets it go, so its checks are tried again at once. If one fails, the request stands, and they're repeated as usual. Asking again doesn't hurry them.
-- A chore can be asked for while its own checks are running, and they carry on. Another chore's check is left to finish, and that chore's checks then start over after the run that was asked for.
+- A chore can be asked for while its own checks are running, and they carry on. That run then counts as asked for. Another chore's check is left to finish, and that chore's checks then start over after the run that was asked for.
 - A request outlasts a run that's called off, and a `replace` or a `remove` that's refused.
 - A request is held back by rule 8 if another chore is ready, and has been at every start since this one's last. It doesn't hold up later requests meanwhile.
 - Once a request is dropped, its chore has its usual place in line. Waiting that it did before it was due no longer counts for rule 8.
+- Failures that an older version saved count as not asked for.
 - A start that was saved before there was `chores run` never holds a request back under rule 8, since the file doesn't say who was ready then.
 - A chore's checks run in order, each as often as it's listed, and stop at the first that fails. They don't run while it's waiting for anything else.
 - A check that takes over 30 seconds has failed. Whatever a check leaves running is killed.
@@ -40,7 +42,7 @@ None.
 - A run ends when its shell exits. Processes that it leaves behind are left alone, unless the run was stopped, and what they print from then on is discarded.
 - A timeout doesn't count time spent asleep. A run that's stopped gets SIGTERM, and SIGKILL 10 seconds later, and isn't a success even if it then exits with 0.
 - Removing a running chore stops it. Replacing one is refused.
-- A change that can't be saved is refused, and changes nothing, except that `remove` still stops that chore's run and says so. The chore is kept, and the run counts as failed. A check isn't stopped.
+- A change that can't be saved is refused, and changes nothing, except that `remove` still stops that chore's run and says so. The chore is kept, and the run counts as failed, so if it was asked for, an ordinary run may follow at once. A check isn't stopped.
 - Replacing a chore keeps its age, its last start, its last delivered alert and its count of runs cut short. It forgets its failures, which ends any rest.
 - A run was cut short if the daemon starts and finds its start saved, but not its result. One that was called off wasn't, and one that ran out of time has failed instead.
 - For an alert, a chore is blocked from when its check fails until it's let go to try again. So one that's then waiting behind another chore, or running its check again, isn't owed an alert on that ground.

@@ -39,8 +39,26 @@ pub fn Outcome.is_success(self) -> Bool {
   @ending is :exited(0)
 }
 
-// The runs that have failed since the last one that succeeded.
-pub data Failures { count: Int, latest: Outcome } where count >= 1
+// The runs that have failed since the last one that succeeded. There's no rest if they were all
+// asked for.
+pub data Failures { count: Int, latest: Outcome, rest: Rest? } where count >= 1
+
+// Of those failures, how many weren't asked for, and when the last such one was.
+pub data Rest { failure_count: Int, since: Moment } where failure_count >= 1
+
+pub Failures is Json {
+  version = 2
+
+  fn upgrade(take old: FailuresV1) -> Failures {
+    rest = Rest { failure_count: old.count, since: old.latest.at }
+    Failures { count: old.count, latest: old.latest, rest }
+  }
+}
+
+// Older files don't say which failures were asked for, so none of them counts as that.
+data FailuresV1 { count: Int, latest: Outcome } where count >= 1
+
+pub FailuresV1 is Json
 
 pub type Chore {
   pub readonly definition: Definition,
@@ -111,7 +129,8 @@ pub fn Chore.place(self) -> Place {
   Place { at: due, has_started: false }
 }
 
-// For the claims: the rest after this many failures in a row, unless the period is shorter.
+// For the claims: the rest after this many failures that weren't asked for, unless the period is
+// shorter.
 table full_rest(failure_count: Int) -> Duration {
   1    => 5m
   2    => 10m
@@ -128,25 +147,25 @@ table full_rest(failure_count: Int) -> Duration {
 // Returns how much longer the chore has to rest after a failed run, or none if it needn't. Without
 // a rest, a broken chore would run over and over.
 pub fn Chore.rest_left(self, now: Moment) -> Duration? {
-  claim if @failures is some(failures) {
-    rest = min(full_rest(failures.count), @definition.period)
-    rested = now - failures.latest.at
-    if rested < rest { result == rest - rested } else { result is none }
+  claim if @failures?.rest is some(rest) {
+    length = min(full_rest(rest.failure_count), @definition.period)
+    rested = now - rest.since
+    if rested < length { result == length - rested } else { result is none }
   }
 
-  // A chore that has just failed always steps aside.
-  claim if @failures is some(failures) and now - failures.latest.at < min(@definition.period, 5m) {
+  // A chore that has just failed unasked always steps aside.
+  claim if @failures?.rest is some(rest) and now - rest.since < min(@definition.period, 5m) {
     result is not none
   }
 
   // Failing never puts a chore off for more than a day, or for more than its period.
   claim if result is not none {
-    @failures is some(failures) and now - failures.latest.at < min(@definition.period, 24h)
+    @failures?.rest is some(rest) and now - rest.since < min(@definition.period, 24h)
   }
 
-  failures = try @failures
-  delay = min(retry_delay(failures.count), @definition.period)
-  rested = now - failures.latest.at
+  rest = try @failures?.rest
+  delay = min(retry_delay(rest.failure_count), @definition.period)
+  rested = now - rest.since
   if rested < delay { delay - rested } else { none }
 }
 
@@ -215,8 +234,9 @@ pub fn Chore.record_restart(edit self) {
   @is_mid_run = false
 }
 
-// Only a successful run resets the chore's age. Any other ending begins a rest.
-pub spec fn is_after_run(was: Chore, chore: Chore, outcome: Outcome) -> Bool {
+// Only a successful run resets the chore's age. Any other ending is a failure, which begins a rest
+// unless the run was asked for.
+pub spec fn is_after_run(was: Chore, chore: Chore, outcome: Outcome, was_asked: Bool) -> Bool {
   chore.added == was.added
     and chore.definition == was.definition
     and chore.last_start == was.last_start
@@ -234,11 +254,25 @@ pub spec fn is_after_run(was: Chore, chore: Chore, outcome: Outcome) -> Bool {
         and chore.failures is some(failures)
         and failures.latest == outcome
         and failures.count == (was.failures?.count else 0) + 1
+        and if was_asked {
+          failures.rest == was.failures?.rest
+        } else {
+          failures.rest is some(rest)
+            and rest.since == outcome.at
+            and rest.failure_count == (was.failures?.rest?.failure_count else 0) + 1
+        }
     }
 }
 
-pub fn Chore.record_run(edit self, take outcome: Outcome) {
-  claim is_after_run(old self, self, outcome)
+pub fn Chore.record_run(edit self, take outcome: Outcome, was_asked: Bool = false) {
+  claim is_after_run(old self, self, outcome, was_asked)
+
+  // However a run that was asked for ends, there's no time at which the chore has more rest left.
+  claim every now: Moment {
+    if was_asked {
+      (@rest_left(now) else 0s) <= ((old self).rest_left(now) else 0s)
+    }
+  }
 
   @is_mid_run = false
   if outcome.is_success() {
@@ -248,7 +282,12 @@ pub fn Chore.record_run(edit self, take outcome: Outcome) {
     @last_alert = none
   } else {
     count = (@failures?.count else 0) + 1
-    @failures = Failures { count, latest: outcome }
+    var rest = @failures?.rest
+    if not was_asked {
+      rest = Rest { failure_count: (rest?.failure_count else 0) + 1, since: outcome.at }
+    }
+
+    @failures = Failures { count, latest: outcome, rest }
   }
 }
 
@@ -284,6 +323,8 @@ pub spec fn is_rewound(was: Chore, chore: Chore, now: Moment) -> Bool {
     and chore.runs_cut_short == was.runs_cut_short
     and chore.failures?.count == was.failures?.count
     and chore.failures?.latest.at == was.failures.map(failures => min(failures.latest.at, now))
+    and chore.failures?.rest?.failure_count == was.failures?.rest?.failure_count
+    and chore.failures?.rest?.since == (was.failures?.rest).map(rest => min(rest.since, now))
 }
 
 // Pulls any date that's in the future back to now, and returns whether there was one. Otherwise a
@@ -299,8 +340,9 @@ pub fn Chore.rewind(edit self, now: Moment) -> Bool {
   if edit @last_start is some(at) and pull_back(edit at, now) { was_ahead = true }
   if edit @last_alert is some(at) and pull_back(edit at, now) { was_ahead = true }
   if edit @passed_over is some(at) and pull_back(edit at, now) { was_ahead = true }
-  if edit @failures is some(failures) and pull_back(edit failures.latest.at, now) {
-    was_ahead = true
+  if edit @failures is some(failures) {
+    if pull_back(edit failures.latest.at, now) { was_ahead = true }
+    if edit failures.rest is some(rest) and pull_back(edit rest.since, now) { was_ahead = true }
   }
 
   was_ahead

@@ -293,7 +293,7 @@ fn Daemon.has_lost_lock(edit self) -> Bool {
 fn is_told_to_stop() -> Bool { tasks.is_canceled() }
 
 fn Daemon.finish(edit self, outcome: Outcome) {
-  claim if old @schedule.activity is :running(_, _) {
+  claim if old @schedule.activity is :running(_, _, _) {
     after Schedule.finish returned _ { store.save called }
   }
 
@@ -303,7 +303,7 @@ fn Daemon.finish(edit self, outcome: Outcome) {
 
   activity = @schedule.activity
   @schedule.finish(outcome)
-  if activity is :running(name, _) {
+  if activity is :running(name, _, _) {
     Log.line("{name}: {system.unquoted_line(explain.ending(outcome.ending))}")
     @save()
   }
@@ -531,10 +531,10 @@ fn Daemon.answer(edit self, request: Request) -> Reply {
   // Whatever comes of it, a request to remove a running chore stops that run, and no other request
   // does. `follow_schedule` stops a command that the schedule has given up.
   spec removes_run = request is :remove(named)
-    and old @schedule.activity is :running(active, _)
+    and old @schedule.activity is :running(active, _, _)
     and active == named.name
   claim (Shell.stop called) == (removes_run and @schedule.activity is not :stopping)
-  claim if not removes_run and old @schedule.activity is :running(_, _) {
+  claim if not removes_run and old @schedule.activity is :running(_, _, _) {
     @schedule.activity == old @schedule.activity
   }
 
@@ -568,7 +568,7 @@ fn Daemon.answer(edit self, request: Request) -> Reply {
 // A run is stopped even if its chore has to be kept, since it may be what's filling the disk.
 fn Daemon.remove(edit self, name: Name) -> Reply {
   reply = @change("removed", name, (edit schedule) => schedule.remove(name))
-  is_still_running = @schedule.activity is :running(active, _) and active == name
+  is_still_running = @schedule.activity is :running(active, _, _) and active == name
   if not is_still_running { return reply }
   @shell.stop()
   protocol.refused("{reply.text}; its run is being stopped all the same")

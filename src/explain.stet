@@ -69,11 +69,11 @@ fn describe_obstacle(obstacle: Obstacle, chore: Chore, conditions: Conditions) -
 // Says what a chore is doing, or why it's waiting.
 fn state(schedule: Schedule, name: Name, chore: Chore, conditions: Conditions) -> Text {
   text = match schedule.activity {
-    :running(active, since) if active == name => "running for {roughly(conditions.now - since)}"
+    :running(active, since, _) if active == name => "running for {roughly(conditions.now - since)}"
     :checking(active, check) if active == name => "running the check `{check}`"
     _ if schedule.obstacle(name, chore, conditions) is some(obstacle) =>
       describe_obstacle(obstacle, chore, conditions)
-    :running(active, _) => "waiting for {active} to finish"
+    :running(active, _, _) => "waiting for {active} to finish"
     :checking(active, _) => "waiting for the checks of {active}"
     :stopping => "waiting for a canceled command to stop"
     :idle | :between_checks(_) => "ready to start"

@@ -30,19 +30,19 @@ pub type Activity =
   | idle
   | checking(name: Name, check: ShellLine)
   | between_checks(name: Name)
-  | running(name: Name, since: Moment)
+  | running(name: Name, since: Moment, was_asked: Bool)
   | stopping  // The command is no longer wanted, and its outcome won't count.
 
 // Whether a command has been launched, and hasn't been reported to `finish` yet.
 pub table has_command(activity: Activity) -> Bool {
-  :idle or :between_checks(_)                    => false
-  :checking(_, _) or :running(_, _) or :stopping => true
+  :idle or :between_checks(_)                       => false
+  :checking(_, _) or :running(_, _, _) or :stopping => true
 }
 
 // The chore whose checks or run are under way.
 spec fn attempted(activity: Activity) -> Name? {
   match activity {
-    :checking(name, _) | :between_checks(name) | :running(name, _) => name
+    :checking(name, _) | :between_checks(name) | :running(name, _, _) => name
     :idle | :stopping => none
   }
 }
@@ -120,7 +120,7 @@ pub type Schedule {
 
   // A request is for a chore that's in the schedule, and none stands while that chore runs.
   claim every name, number in @asked { @chores.has(name) and number < @request_count }
-  claim if @activity is :running(name, _) { not @asked.has(name) }
+  claim if @activity is :running(name, _, _) { not @asked.has(name) }
 
   // No request is made or dropped, except by the methods that say exactly when.
   claim every pub method except [ask, advance, replace, remove] { identical(@asked, old @asked) }
@@ -170,7 +170,7 @@ pub fn Schedule.add(edit self, name: Name, take definition: Definition, now: Mom
 }
 
 pub fn Schedule.replace(edit self, name: Name, take definition: Definition) {
-  spec is_running = old @activity is :running(active, _) and active == name
+  spec is_running = old @activity is :running(active, _, _) and active == name
   claim succeeds == ((old @chores).has(name) and not is_running)
   claim if fails { identical(self, old self) }
   claim differ_only_at(name, old @chores, @chores)
@@ -194,7 +194,7 @@ pub fn Schedule.replace(edit self, name: Name, take definition: Definition) {
   }
 
   // The old command's success would be taken for the new one's.
-  if @activity is :running(active, _) and active == name { fail Refusal.is_running }
+  if @activity is :running(active, _, _) and active == name { fail Refusal.is_running }
   if not @chores.has(name) { fail Refusal.no_such_chore }
   @abandon(name)
   @chores[name].redefine(definition)
@@ -226,7 +226,7 @@ pub fn Schedule.remove(edit self, name: Name) {
 
 // Asks for one run of a chore, which then waits for nothing but its checks and its turn.
 pub fn Schedule.ask(edit self, name: Name) {
-  spec is_running = old @activity is :running(active, _) and active == name
+  spec is_running = old @activity is :running(active, _, _) and active == name
   claim succeeds == ((old @chores).has(name) and not is_running)
   claim if fails or (old @asked).has(name) { identical(self, old self) }
   claim differ_only_at(name, old @asked, @asked)
@@ -240,7 +240,7 @@ pub fn Schedule.ask(edit self, name: Name) {
   }
 
   if not @chores.has(name) { fail Refusal.no_such_chore }
-  if @activity is :running(active, _) and active == name { fail Refusal.already_running }
+  if @activity is :running(active, _, _) and active == name { fail Refusal.already_running }
   if @asked.has(name) { return }
   @asked[name] = @request_count
   @request_count += 1
@@ -252,7 +252,7 @@ fn Schedule.abandon(edit self, name: Name) {
   _ = @asked.swap_remove(name)
   _ = @failed_checks.swap_remove(name)
   match @activity {
-    :checking(active, _) | :running(active, _) if active == name => @end_attempt(:stopping)
+    :checking(active, _) | :running(active, _, _) if active == name => @end_attempt(:stopping)
     :between_checks(active) if active == name => @end_attempt(:idle)
     else => {}
   }
@@ -427,7 +427,7 @@ pub fn Schedule.advance(edit self, conditions: Conditions) -> Launch? {
     (old self).next(conditions) == name
       and @chores.get(name)?.definition == definition
       and (definition.checks.is_empty() or old @passed == definition.checks)
-      and @activity == :running(name, conditions.now)
+      and @activity == :running(name, conditions.now, (old @asked).has(name))
   }
 
   // Unless it's asked for, nothing runs twice in a period, or on a busy machine while it could
@@ -439,11 +439,11 @@ pub fn Schedule.advance(edit self, conditions: Conditions) -> Launch? {
       and (conditions.load is :low or conditions.now - at - definition.period >= definition.grace)
   }
 
-  // Nor is a broken chore started straight after it failed, which leaves room for the others.
+  // Nor is a broken chore started straight after its rest began, which leaves room for the others.
   claim if result is some(:run(name, definition))
       and not (old @asked).has(name)
-      and @chores.get(name)?.failures is some(failures) {
-    conditions.now - failures.latest.at >= min(definition.period, 5m)
+      and @chores.get(name)?.failures?.rest is some(rest) {
+    conditions.now - rest.since >= min(definition.period, 5m)
   }
 
   // Passes only count for the chore that they were run for, even if another has the same check.
@@ -506,8 +506,8 @@ pub fn Schedule.advance(edit self, conditions: Conditions) -> Launch? {
   ready = @ready(conditions)
   pass_over(edit @chores, ready, conditions.now)
   @chores[name].record_start(conditions.now)
-  _ = @asked.swap_remove(name)
-  @end_attempt(:running(name, conditions.now))
+  was_asked = @asked.swap_remove(name) is not none
+  @end_attempt(:running(name, conditions.now, was_asked))
   :run(name, definition)
 }
 
@@ -536,7 +536,7 @@ fn Schedule.ready(self, conditions: Conditions) -> Set<Name> {
 
 fn Schedule.end_attempt(edit self, take activity: Activity) {
   proved require activity is :idle | :stopping
-    or (activity is :running(name, _) and @chores.has(name) and not @asked.has(name))
+    or (activity is :running(name, _, _) and @chores.has(name) and not @asked.has(name))
 
   @passed.clear()
   @activity = activity
@@ -560,7 +560,7 @@ pub fn Schedule.finish(edit self, take outcome: Outcome) {
     @chores.get(name) is some(chore)
       and chore.added == was.added
       and chore.last_success
-        == if old @activity is :running(active, _)
+        == if old @activity is :running(active, _, _)
             and active == name
             and outcome.ending == :exited(0) {
               some(outcome.at)
@@ -569,12 +569,12 @@ pub fn Schedule.finish(edit self, take outcome: Outcome) {
             }
   }
 
-  // The outcome goes to the chore that was running, so that it rests if it failed.
-  claim if old @activity is :running(name, _) {
+  // The outcome goes to the chore that was running, so that it rests if it failed unasked.
+  claim if old @activity is :running(name, _, was_asked) {
     differ_only_at(name, old @chores, @chores)
       and (old @chores).get(name) is some(was)
       and @chores.get(name) is some(chore)
-      and is_after_run(was, chore, outcome)
+      and is_after_run(was, chore, outcome, was_asked)
   } else {
     identical(@chores, old @chores)
   }
@@ -584,14 +584,14 @@ pub fn Schedule.finish(edit self, take outcome: Outcome) {
     :checking(name, command) if outcome.ending != :exited(0) => @failed_checks.get(name)
         == FailedCheck { command, outcome }
       and differ_only_at(name, old @failed_checks, @failed_checks)
-    :running(_, _) => @failed_checks.is_empty()
+    :running(_, _, _) => @failed_checks.is_empty()
     else => identical(@failed_checks, old @failed_checks)
   }
 
   // A success takes its chore out of a running alert, which is old news by then.
   claim every name: Name {
     has_succeeded =
-      old @activity is :running(active, _) and active == name and outcome.ending == :exited(0)
+      old @activity is :running(active, _, _) and active == name and outcome.ending == :exited(0)
     @in_alert.has(name) == ((old @in_alert).has(name) and not has_succeeded)
   }
 
@@ -604,10 +604,10 @@ pub fn Schedule.finish(edit self, take outcome: Outcome) {
       @failed_checks[name] = FailedCheck { command, outcome }
       @end_attempt(:idle)
     }
-    :running(name, _) => {
+    :running(name, _, was_asked) => {
       edit chore = @chores.get(name) else panic("a running chore is in the schedule")
       if outcome.is_success() { _ = @in_alert.swap_remove(name) }
-      chore.record_run(outcome)
+      chore.record_run(outcome, was_asked)
       @activity = :idle
       @begin_round()
     }
@@ -640,13 +640,13 @@ pub fn Schedule.wake(edit self) {
   claim has_command(@activity) == has_command(old @activity)
   claim @passed.is_empty() and @activity is not :checking(_, _)
   claim @failed_checks.is_empty()
-  claim if old @activity is :running(_, _) { @activity == old @activity }
+  claim if old @activity is :running(_, _, _) { @activity == old @activity }
 
   @failed_checks.clear()
   match @activity {
     :checking(_, _) => @end_attempt(:stopping)
     :between_checks(_) => @end_attempt(:idle)
-    :idle | :running(_, _) | :stopping => {}
+    :idle | :running(_, _, _) | :stopping => {}
   }
 }
 
