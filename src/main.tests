@@ -1983,3 +1983,28 @@ test "a chore that's due gets its ordinary run after one that was asked for has 
     expect_state("backup", "will retry in 4m 5")
   })
 }
+
+// Returns while `backup` is running. At a shutdown it lasts until it's killed, 10 seconds later.
+fn start_stubborn_run() -> HostProcess {
+  Exec.register("/bin/sh", Script { steps: [:sleep(1h)], ignores_signals: true }, ["backup"])
+  save_chores([saved_chore("backup", 1h)])
+  start_settled()
+}
+
+test "a daemon that's started during another's shutdown takes over once that has exited" {
+  on_laptop(() => {
+    first = start_stubborn_run()
+    first.signal(:term)
+    second = start_brisk()
+    wait(8s)
+    expect started() == "backup" and first.exit_code() is none
+    wait(2s)
+    expect started() == "backup backup" and first.exit_code() == 0
+
+    third = start_command("daemon")
+    expect third.wait_for_exit(14900ms) is none and third.wait_for_exit(300ms) == 1
+    expect third.stderr() == "chores: the daemon is already running\n"
+    expect second.exit_code() is none and started() == "backup backup"
+    expect_state("backup", "running for 1")
+  })
+}
