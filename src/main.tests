@@ -2008,3 +2008,66 @@ test "a daemon that's started during another's shutdown takes over once that has
     expect_state("backup", "running for 1")
   })
 }
+
+type Departure = shutdown | crash | lost(Loss)
+type Tenths = Int where 0 <= it <= 130
+
+test "however the old daemon goes while a new one waits, the new one takes over" (
+  departure: Departure,
+  delay: Tenths,
+) {
+  on_laptop(() => {
+    first = start_brisk()
+    second = start_command("daemon")
+    wait(100ms * delay)
+    add("kept")
+    match departure {
+      :shutdown => first.signal(:term)
+      :crash => first.signal(:kill)
+      :lost(loss) => lose_folder(loss)
+    }
+
+    wait(2s)
+    expect first.exit_code() is not none and second.exit_code() is none
+    is_afresh = departure is :lost(:deleted | :emptied | :moved)
+    expect listed() == if is_afresh { "" } else { "kept" }
+    add("new")
+  })
+}
+
+test "a daemon that's started just after another has lost its folder or lock takes over" {
+  loss = each(Loss.all)
+  on_laptop(() => {
+    first = start_stubborn_run()
+    lose_folder(loss)
+    second = start_command("daemon")
+    wait(41s)
+    expect first.exit_code() == 1 and second.exit_code() is none
+    add("new")
+  })
+}
+
+test "a daemon that's waiting starts and saves nothing, and a signal ends it at once" {
+  signal = each(unix.SignalKind.term, unix.SignalKind.int, unix.SignalKind.hup)
+  on_laptop(() => {
+    script("backup")
+    _ = start_daemon()
+    add("backup")
+    saved = read_file(state_file)
+    second = start_daemon("--max-load 3 --settle 0s")
+    wait(5s)
+    second.signal(signal)
+    expect second.wait_for_exit(10ms) == 0
+    expect started() == "" and read_file(state_file) == saved and listed() == "backup"
+  })
+}
+
+test "a daemon that has waited won't start in a folder that was opened to others meanwhile" {
+  on_laptop(() => {
+    first = start_daemon()
+    second = start_daemon()
+    file_details.chmod(ann_folder, 0o777)
+    stop(first, :shutdown)
+    expect second.wait_for_exit(1s) == 1 and second.stderr().contains("other users can write in")
+  })
+}
