@@ -58,10 +58,11 @@ None.
 - If a run's start or result can't be saved, the run goes ahead, and the daemon keeps trying. If it crashes first, the chore has its old place and runs again.
 - If chores.json is a link that leads out of its folder, it's read, but every save fails. Link the whole folder instead.
 - A daemon that has seen its folder or lock go carries on stopping even if they're put back, and exits with 1 even if it also got SIGTERM. If the disk fails when it looks for them, that only makes a save fail.
+- A new daemon also waits for one that has lost its lock but still has the socket. If the folder is deleted while it waits, it makes a new one and starts with no chores.
 - A change whose save is under way when the folder or lock goes is refused, though it may be in the file. Until that save ends, a new daemon's saves in the same folder fail.
 - A save fails if chores.json is there but can't be read.
 - If the daemon's standard error is a pipe that nobody reads, the daemon waits once that's full.
 - A damaged chores.json stops the daemon from starting, and is left as it is.
 - A period, a timeout, `--late-after`, `--patience` or `--remind` is at least a second. A name has only ASCII letters, digits, dots, dashes and underscores.
 - A request is at most 1 MiB, and is refused if it has an unknown field. The daemon serves 64 clients at once, and drops one that's silent for 30 seconds.
-- A client exits with 1 if it's refused or gets no answer, and with 2 for a mistake in its command line. `late` exits with 3 if it lists a chore. The daemon exits with 0 at SIGTERM, SIGINT or SIGHUP.
+- A client exits with 1 if it's refused or gets no answer, and with 2 for a mistake in its command line. `late` exits with 3 if it lists a chore. The daemon exits with 0 at SIGTERM, SIGINT or SIGHUP, even while it's waiting for another.

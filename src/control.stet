@@ -37,6 +37,12 @@ pub fn ask(socket: Path, request: Request) -> Reply {
   })
 }
 
+// Makes the daemon take a turn of its loop, by connecting and hanging up. It's no matter if that
+// fails, as it does once the daemon has gone.
+pub fn wake(socket: Path) {
+  _ = tasks.limit_waits(100ms, () => net.connect_at(socket)) catch _ {}
+}
+
 pub data Call { client: Int, request: Request }
 
 pub type Server {

@@ -72,7 +72,7 @@ type Daemon {
 // Serves until the task is canceled or the lock is lost, and returns the exit code. A run that's
 // cut short by that has no result, even if it then exits with 0, so it's still due at the next
 // start.
-pub fn run(socket: Path, file: Path, take lock: Lock, options: Options) -> u8 {
+pub fn run(edit server: Server, file: Path, take lock: Lock, options: Options) -> u8 {
   start = clocks.read()
   var daemon = Daemon {
     options,
@@ -89,7 +89,6 @@ pub fn run(socket: Path, file: Path, take lock: Lock, options: Options) -> u8 {
   }
 
   daemon.schedule.record_restart()
-  var server = Server.listen(socket)
   while not daemon.must_stop() {
     daemon.work()
 

@@ -9,6 +9,7 @@ import net
 import settings
 import sockets
 import system
+import tasks
 import unix { Process }
 import ./alerts
 import ./chore { Definition, ShellLine }
@@ -264,18 +265,32 @@ fn report_exposed(folder: Path, how: Str) -> u8 {
   )
 }
 
+// Another daemon has the lock or the socket.
+type Occupied { reason: Text }
+
+// How long a new daemon waits for that one to exit, and how often it tries.
+const takeover_wait = 15s
+const takeover_interval = 100ms
+
 fn serve(folder: Path, options: DaemonOptions) -> u8 {
   claim before daemon.run(_, saved, _, _) {
-    is_own_folder(folder) returned true and is_out_of_reach(folder, saved) returned true
+    last is_own_folder(folder) returned true and last is_out_of_reach(folder, saved) returned true
   }
 
-  io.make_private_folders(folder)
   file: Path = "{folder}/chores.json"
   if not is_own_folder(folder) { return report_exposed(folder, "write in") }
   if not is_out_of_reach(folder, file) { return report_exposed(folder, "open the chores in") }
 
   lock = Lock.acquire(folder) catch io.Error { reason: :busy, .. } {
-    return report_error("the daemon is already running")
+    fail Occupied { reason: "the daemon is already running" }
+  }
+
+  // A daemon whose lock was deleted still has the socket, and only notices when it next wakes.
+  socket: Path = "{folder}/socket"
+  var server = control.Server.listen(socket) catch e {
+    if e.source is not :system or e.code != "in_use" { fail e }
+    control.wake(socket)
+    fail Occupied { reason: "{e}" }
   }
 
   home = settings.path("HOME") else fail settings.invalid("HOME", "it isn't set")
@@ -289,12 +304,26 @@ fn serve(folder: Path, options: DaemonOptions) -> u8 {
     }),
   }
 
-  daemon.run("{folder}/socket", file, lock, daemon_options)
+  daemon.run(edit server, file, lock, daemon_options)
+}
+
+// Each try starts from the top, since the folder may have been changed or deleted meanwhile.
+fn serve_once_free(folder: Path, options: DaemonOptions) -> u8 {
+  io.make_private_folders(folder)
+  deadline = Clock.monotonic() + takeover_wait
+  loop {
+    return serve(folder, options) catch Occupied(occupied) {
+      if Clock.monotonic() >= deadline { return report_error(occupied.reason) }
+      if tasks.sleep(takeover_interval) is not :woke { return 0 }
+      if not io.exists(folder) { io.make_private_folders(folder) }
+      continue
+    }
+  }
 }
 
 fn serve_until_signal(folder: Path, options: DaemonOptions) -> u8 {
   (exit_code, _) = sockets.until_signal([:term, :int, :hup], shell.stop_grace * 3, () => {
-    serve(folder, options)
+    serve_once_free(folder, options)
   })
 
   exit_code

@@ -2042,8 +2042,14 @@ test "a daemon that's started just after another has lost its folder or lock tak
     lose_folder(loss)
     second = start_command("daemon")
     wait(41s)
-    expect first.exit_code() == 1 and second.exit_code() is none
-    add("new")
+    expect first.exit_code() == 1
+    if loss is :refilled {
+      // The lock came along into the new folder, and was still held when the 15 seconds were up.
+      expect second.exit_code() == 1 and second.stderr().contains("already running")
+    } else {
+      expect second.exit_code() is none
+      add("new")
+    }
   })
 }
 
