@@ -2077,3 +2077,27 @@ test "a daemon that has waited won't start in a folder that was opened to others
     expect second.wait_for_exit(1s) == 1 and second.stderr().contains("other users can write in")
   })
 }
+
+const saved_file: Path = "/home/ann/.local/state/chores/chores.json"
+
+test "a saved file that's a link to nowhere stops the daemon, until it's mended or deleted" {
+  is_mended = each(false, true)
+  on_laptop(() => {
+    save_chores([succeeded("backup", 1h)])
+    io.rename(saved_file, "/home/ann/unmounted.json")
+    file_details.make_symlink("/home/ann/drive/chores.json", saved_file)
+    daemon = start_command("daemon")
+    expect daemon.wait_for_exit(1s) == 1 and daemon.stderr().contains("link that leads nowhere")
+    expect file_details.link_target(saved_file) == "/home/ann/drive/chores.json".bytes
+
+    if is_mended {
+      io.make_folders("/home/ann/drive")
+      io.rename("/home/ann/unmounted.json", "/home/ann/drive/chores.json")
+    } else {
+      io.remove(saved_file)
+    }
+
+    _ = start_daemon()
+    if is_mended { expect listed() == "backup" } else { expect chores("status") == "no chores\n" }
+  })
+}
