@@ -2101,3 +2101,30 @@ test "a saved file that's a link to nowhere stops the daemon, until it's mended 
     if is_mended { expect listed() == "backup" } else { expect chores("status") == "no chores\n" }
   })
 }
+
+test "the daemon won't start if a link on the way to its chores leads nowhere" {
+  links: List<Path> = [saved_file, ann_folder, "/home/ann/.local/state", "/home/ann/.local"]
+  targets: List<Path> = [
+    "gone", "/home/ann/gone", "/home/ann/gone/too", "/mnt/gone", "/home/ann/file/below",
+    "/home/ann/link", "/home/ann/loop",
+  ]
+  height = each(0..links.size)
+  link = links[height]
+  target = targets[each(0..targets.size)]
+  folder_mode = each(0o700, 0o755)
+  on_laptop(() => {
+    io.make_private_folders(ann_folder)
+    file_details.chmod(ann_folder, folder_mode)
+    write_file("/home/ann/file", "")
+    file_details.make_symlink("gone", "/home/ann/link")
+    file_details.make_symlink("loop", "/home/ann/loop")
+    io.remove_tree(link)
+    file_details.make_symlink(target, link)
+
+    daemon = start_command("daemon")
+    expect daemon.wait_for_exit(1s) == 1
+    expect file_details.link_target(link) == target.display().bytes
+    expect not io.exists("/home/ann/gone") and not io.exists("/mnt/gone")
+    if height == 0 { expect daemon.stderr().contains("link that leads nowhere") }
+  })
+}

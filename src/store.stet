@@ -13,7 +13,7 @@ Saved is Json { is_saved = true }
 // A damaged file is a failure. Starting with no chores would erase it at the next save.
 pub fn read(file: Path) -> Chores {
   claim if succeeds {
-    (io.read(file) failed io.Error { reason: :missing, .. } and result.is_empty())
+    (last io.stat_no_follow(file) returned none and result.is_empty())
       or (last io.read(file) returned found
         and last json.decode_saved<Saved>(found) returned decoded
         and identical(result, decoded.chores))
