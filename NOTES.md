@@ -1,7 +1,7 @@
 # Notes
 
 ## Open questions about the spec
-None.
+- Should chores.json be allowed to be a link to a file outside the home folder, such as one under /mnt? The daemon would then have to be allowed to read any file, so for now it refuses to start, even once that file is there. Linking the whole state folder works.
 
 ## Rules that must always hold
 1. A chore never starts unless every check in its list has just been run and has passed, however late it is, and even if it's asked for.
@@ -56,13 +56,13 @@ None.
 - If the load can't be read, it doesn't count as low.
 - Setting the clock by over 2 seconds is treated as a sleep. Any of a chore's dates that are then in the future are pulled back to the present, so a wrong clock can make a chore run early, but once it's corrected no chore is more than a period from being due.
 - If a run's start or result can't be saved, the run goes ahead, and the daemon keeps trying. If it crashes first, the chore has its old place and runs again.
-- If chores.json is a link that leads out of its folder, it's read, but every save fails. Link the whole folder instead.
+- If chores.json is a link to somewhere else in the home folder, it's read, but every save fails. Link the whole folder instead.
 - A daemon that has seen its folder or lock go carries on stopping even if they're put back, and exits with 1 even if it also got SIGTERM. If the disk fails when it looks for them, that only makes a save fail.
 - A new daemon also waits for one that has lost its lock but still has the socket. If the folder is deleted while it waits, it makes a new one and starts with no chores.
 - A change whose save is under way when the folder or lock goes is refused, though it may be in the file. Until that save ends, a new daemon's saves in the same folder fail.
 - A save fails if chores.json is there but can't be read.
 - If the daemon's standard error is a pipe that nobody reads, the daemon waits once that's full.
-- A damaged chores.json stops the daemon from starting, and is left as it is.
+- A chores.json that's damaged, or is a link that leads nowhere, stops the daemon from starting, and is left as it is.
 - A period, a timeout, `--late-after`, `--patience` or `--remind` is at least a second. A name has only ASCII letters, digits, dots, dashes and underscores.
 - A request is at most 1 MiB, and is refused if it has an unknown field. The daemon serves 64 clients at once, and drops one that's silent for 30 seconds.
 - A client exits with 1 if it's refused or gets no answer, and with 2 for a mistake in its command line. `late` exits with 3 if it lists a chore. The daemon exits with 0 at SIGTERM, SIGINT or SIGHUP, even while it's waiting for another.

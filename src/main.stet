@@ -279,7 +279,8 @@ fn serve(folder: Path, options: DaemonOptions) -> u8 {
 
   file: Path = "{folder}/chores.json"
   if not is_own_folder(folder) { return report_exposed(folder, "write in") }
-  if not is_out_of_reach(folder, file) { return report_exposed(folder, "open the chores in") }
+  is_private = is_out_of_reach(folder, file) catch e { fail store.explain_unreadable(file, e) }
+  if not is_private { return report_exposed(folder, "open the chores in") }
 
   lock = Lock.acquire(folder) catch io.Error { reason: :busy, .. } {
     fail Occupied { reason: "the daemon is already running" }

@@ -10,7 +10,8 @@ data Saved { chores: Chores }
 
 Saved is Json { is_saved = true }
 
-// A damaged file is a failure. Starting with no chores would erase it at the next save.
+// A damaged file is a failure, and so is a link to nowhere. Starting with no chores would hide
+// that, and erase them at the next save.
 pub fn read(file: Path) -> Chores {
   claim if succeeds {
     (last io.stat_no_follow(file) returned none and result.is_empty())
@@ -19,12 +20,19 @@ pub fn read(file: Path) -> Chores {
         and identical(result, decoded.chores))
   }
 
-  contents = io.read(file) catch io.Error { reason: :missing, .. } { return Map() }
+  if io.stat_no_follow(file) is none { return Map() }
+  contents = io.read(file) catch e { fail explain_unreadable(file, e) }
   saved = json.decode_saved<Saved>(contents) catch e {
     fail error.other("{file.display()} is damaged: {e}")
   }
 
   saved.chores
+}
+
+// "No such file" would be a puzzle, of a name that's plainly there.
+pub fn explain_unreadable(file: Path, failure: io.Error) -> error.Error {
+  if io.stat_no_follow(file)?.kind != :link { return error.other("{failure}") }
+  error.other("the saved file is a link that leads nowhere that the daemon can read: {failure}")
 }
 
 // Replaces the file durably and all at once, even if the daemon has just been told to stop. It
