@@ -58,6 +58,7 @@
 - If a run's start or result can't be saved, the run goes ahead, and the daemon keeps trying. If it crashes first, the chore has its old place and runs again.
 - If chores.json is a link to somewhere else in the home folder, it's read, but every save fails. Link the whole folder instead.
 - A daemon that has seen its folder or lock go carries on stopping even if they're put back, and exits with 1 even if it also got SIGTERM. If the disk fails when it looks for them, that only makes a save fail.
+- A folder that's moved isn't lost if a link to it has taken its place by the time that the daemon looks.
 - A new daemon also waits for one that has lost its lock but still has the socket. If the folder is deleted while it waits, it makes a new one and starts with no chores.
 - A change whose save is under way when the folder or lock goes is refused, though it may be in the file. Until that save ends, a new daemon's saves in the same folder fail.
 - A save fails if chores.json is there but can't be read.

@@ -3,11 +3,12 @@
 import error
 import file_details
 import io
+import unix { Metadata }
 
 pub type Lock {
   folder: Path,
   // The folder that had that name when the lock was taken.
-  original_folder: io.Stat,
+  original_folder: Metadata,
   held: io.Lock,
   pub readonly is_lost: Bool = false,
 }
@@ -17,7 +18,7 @@ pub type Lock {
 // Fails with :busy if another daemon has it. The system releases the lock however this process
 // ends, so it's never left stale.
 pub fn Lock.acquire(folder: Path) -> Lock {
-  original_folder = io.stat(folder) else fail io.error(folder, :missing)
+  original_folder = file_details.metadata(folder, follow: true) else fail io.error(folder, :missing)
   Lock { folder, original_folder, held: io.lock("{folder}/lock", 0s) }
 }
 
@@ -39,16 +40,16 @@ pub fn Lock.confirm(edit self) {
 }
 
 fn Lock.is_in_place(self) -> Bool {
-  folder = io.stat(@folder) else return false
-  if not folder.is_same_file(@original_folder) { return false }
+  leads_to(@folder, @original_folder)
+    and leads_to("{@folder}/lock", file_details.metadata_of(@held.file))
+}
 
-  path: Path = "{@folder}/lock"
+fn leads_to(path: Path, file: Metadata) -> Bool {
   found = file_details.metadata(path, follow: true) catch e {
-    if io.stat_no_follow(path)?.kind == :link { return false }
+    // A link that can't be followed has taken its place.
+    if io.stat_no_follow(path)?.kind == :link and e.reason is :denied | :invalid { return false }
     fail e
   }
 
-  // No other file can be given these numbers while this one is open.
-  held = file_details.metadata_of(@held.file)
-  found is some(named) and named.device == held.device and named.inode == held.inode
+  found is some(named) and named.device == file.device and named.inode == file.inode
 }

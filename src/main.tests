@@ -1925,7 +1925,7 @@ test "a linked folder works, until the link leads somewhere else" {
     expect read_file("/mnt/one/chores.json") is not none
 
     io.remove(ann_folder)
-    file_details.make_symlink("/mnt/two", ann_folder)
+    file_details.make_symlink(if each(true, false) { "/mnt/two" } else { ann_folder }, ann_folder)
     expect daemon.wait_for_exit(1100ms) == 1 and io.list_names("/mnt/two") == []
   })
 }
