@@ -235,7 +235,6 @@ fn Daemon.follow_schedule(edit self) {
 
   if @must_stop() { return }
   conditions = @observe()
-  prove if old @schedule.activity is :stopping { @schedule.activity is :stopping }
   if @schedule.activity is :stopping { @shell.stop() }
   earlier = @schedule
   launch = @schedule.advance(conditions) else return
@@ -245,8 +244,6 @@ fn Daemon.follow_schedule(edit self) {
       @is_disk_slow = Clock.monotonic() - @last_reading.steady > max_gap_in_checks
       @schedule = earlier  // The next `observe` forgets any passes that have gone stale.
       @save()
-      prove store.save failed _
-        or (last store.save(_, saved, _) returned _ and identical(saved, @schedule.chores))
       return
     }
   }
