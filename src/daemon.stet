@@ -59,6 +59,9 @@ type Daemon {
       or any Clock.monotonic() returned now { @next_round == now + @options.poll }
   }
 
+  // A lock that's lost stays lost.
+  claim every method { @lock.is_lost or not old @lock.is_lost }
+
   // Only `follow_schedule`, which alone advances the schedule, decides when a start is saved.
   claim every method {
     @is_disk_slow == old @is_disk_slow or Schedule.advance called

@@ -38,7 +38,8 @@ pub fn explain_unreadable(file: Path, failure: io.Error) -> error.Error {
 // Replaces the file durably and all at once, even if the daemon has just been told to stop. It
 // fails if the lock has been lost.
 pub fn save(file: Path, chores: Chores, edit lock: Lock) {
-  claim if succeeds { io.update_private returned _ }
+  claim if succeeds { io.update_private returned _ and not lock.is_lost }
+  claim if old lock.is_lost { io.update_private never called }
   claim before io.update_private(path, _, _, _) { path == file and last Lock.confirm returned _ }
   claim if succeeds {
     after io.update_private returned _ { last Lock.confirm returned _ }
