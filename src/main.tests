@@ -16,7 +16,7 @@ import server/scenarios {
 with scenarios
 
 const ann_folder: Path = "/home/ann/.local/state/chores"
-const state_file = "/home/ann/.local/state/chores/chores.json"
+const saved_file: Path = "/home/ann/.local/state/chores/chores.json"
 const quiet = "0.10 0.00 0.00 1/152 2402\n"
 const busy = "2.50 0.00 0.00 1/152 2402\n"
 
@@ -169,10 +169,10 @@ test "a damaged file stops the daemon, and is left as it is" {
   contents = each("", `{"chores":{"a":`, `{"chores":{"a":{}}}`)
   on_laptop(() => {
     start_daemon().signal(:kill)
-    write_file(state_file, contents)
+    write_file(saved_file.display(), contents)
     result = run_command("daemon")
     expect result.exit_code == 1 and result.stderr.contains(`chores.json" is damaged`)
-    expect read_file(state_file) == contents
+    expect read_file(saved_file.display()) == contents
   })
 }
 
@@ -181,6 +181,11 @@ fn script(line: Str, exit_code: Int = 0, takes: Duration = 1s, prints: Str = "")
   Exec.register("/bin/sh", Script { code: exit_code, steps: [:stdout(prints), :sleep(takes)] }, [
     line,
   ])
+}
+
+// The same, for a line that only SIGKILL can stop.
+fn script_stubborn(line: Str, takes: Duration) {
+  Exec.register("/bin/sh", Script { steps: [:sleep(takes)], ignores_signals: true }, [line])
 }
 
 // Lists the shell lines that have been started so far.
@@ -342,13 +347,8 @@ fn ago(length: Duration) -> Text { time.format(Clock.now() - length) }
 // Leaves these chores for the next daemon to find, on a quiet machine.
 fn save_chores(entries: [Text]) {
   start_daemon().signal(:kill)  // This makes the private folder.
-  write_file(state_file, "\{ \"chores\": \{ {entries.join(", ")} } }")
+  write_file(saved_file.display(), "\{ \"chores\": \{ {entries.join(", ")} } }")
   set_load(quiet)
-}
-
-fn start_with(entries: [Text]) -> HostProcess {
-  save_chores(entries)
-  start_daemon("--poll 100ms")
 }
 
 test "a chore that takes longer than the machine stays on doesn't shut the others out" {
@@ -356,7 +356,8 @@ test "a chore that takes longer than the machine stays on doesn't shut the other
   on_laptop(() => {
     script("backup", takes: 3s)
     script("tidy", takes: 0s)
-    daemon = start_with([saved_chore("backup", 48h), saved_chore("tidy", 24h)])
+    save_chores([saved_chore("backup", 48h), saved_chore("tidy", 24h)])
+    daemon = start_daemon("--poll 100ms")
     expect started() == "backup"
     daemon.signal(signal)
     expect daemon.wait_for_exit(1s) is not none
@@ -371,11 +372,12 @@ test "two chores that keep failing don't shut a third out" {
   on_laptop(() => {
     for name in ["a", "b"] { script(name, exit_code: 1, takes: 1500ms) }
     script("good", takes: 0s)
-    _ = start_with([
+    save_chores([
       saved_chore("a", 3h, period: 1s),
       saved_chore("b", 2h, period: 1s),
       saved_chore("good", 1h),
     ])
+    _ = start_daemon("--poll 100ms")
     wait(5s)
     expect started().starts_with("a b good")
   })
@@ -386,30 +388,38 @@ test "a failing chore whose rest is used up by slow checks doesn't shut another 
     script("slow", exit_code: 1)
     script("a", exit_code: 1, takes: 0s)
     script("good", takes: 0s)
-    _ = start_with([
+    save_chores([
       saved_chore("c1", 4h, checks: `"slow"`),
       saved_chore("c2", 3h, checks: `"slow"`),
       saved_chore("a", 2h, period: 1s),
       saved_chore("good", 1h),
     ])
+    _ = start_daemon("--poll 100ms")
     wait(5s)
     expect started().starts_with("slow slow a slow slow good")
   })
+}
+
+// Returns a daily chore that's 5 days overdue and last failed this long ago, as it was saved before
+// failures that were asked for were told apart.
+fn failed_before(name: Str, age: Duration, count: Int = 1, more: Str = "") -> Text {
+  failures = """
+    "failures": \{ "count": {count}, "latest": \{ "at": "{ago(age)}", "ending": \{ "exited": 1 } } },
+    """
+  saved_chore(name, 24h * 5, more: failures + more)
 }
 
 // Plays three chores that all succeed. The most overdue one failed 10 minutes ago.
 fn expect_order_after_failure(has_saved_start: Bool, order: Str) {
   on_laptop(() => {
     for name in ["backup", "x", "y"] { script(name, takes: 0s) }
-    var more = """
-      "failures": \{ "count": 1, "latest": \{ "at": "{ago(10m)}", "ending": \{ "exited": 1 } } },
-      """
-    if has_saved_start { more.add("\"last_start\": \"{ago(10m)}\",") }
-    _ = start_with([
-      saved_chore("backup", 24h * 5, more: more),
+    more = if has_saved_start { "\"last_start\": \"{ago(10m)}\"," } else { "" }
+    save_chores([
+      failed_before("backup", 10m, more: more),
       saved_chore("x", 1h),
       saved_chore("y", 1m),
     ])
+    _ = start_daemon("--poll 100ms")
     expect started() == order
   })
 }
@@ -451,7 +461,8 @@ test "a start that couldn't be saved is saved once the disk works, while the run
   on_laptop(() => {
     script("power", takes: 2s)
     for name in ["backup", "tidy"] { script(name, takes: 1h) }
-    _ = start_with([saved_chore("backup", 2h, checks: `"power"`), saved_chore("tidy", 1h)])
+    save_chores([saved_chore("backup", 2h, checks: `"power"`), saved_chore("tidy", 1h)])
+    _ = start_daemon("--poll 100ms")
     set_disk_fault(each(:full, :error))
     wait(2s)
     set_disk_fault(:ok)
@@ -534,7 +545,7 @@ test "nothing starts once the daemon is told to stop, even in the middle of a sa
 
 test "removing a running chore stops it, and the next one starts once it has gone" {
   on_laptop(() => {
-    Exec.register("/bin/sh", Script { steps: [:sleep(24h)], ignores_signals: true }, ["stuck"])
+    script_stubborn("stuck", takes: 24h)
     script("next")
     _ = start_daemon("--max-load 3")
     add("stuck")
@@ -551,7 +562,8 @@ test "removing a running chore stops it, and the next one starts once it has gon
 test "removing a running chore stops it even if that can't be saved, and the chore is kept" {
   on_laptop(() => {
     script("filler", takes: 60s)
-    _ = start_with([saved_chore("filler", 1h)])
+    save_chores([saved_chore("filler", 1h)])
+    _ = start_daemon("--poll 100ms")
     set_disk_fault(:full)
     result = run_command("remove filler")
     wait(1s)
@@ -573,7 +585,8 @@ test "whatever the disk does, a request stops a command just if it should" {
   on_laptop(() => {
     for line in ["a", "b", "power"] { script(line, takes: 20s) }
     checks = if is_checking { `"power"` } else { "" }
-    _ = start_with([saved_chore("a", 2h, checks: checks), saved_chore("b", 1h)])
+    save_chores([saved_chore("a", 2h, checks: checks), saved_chore("b", 1h)])
+    _ = start_daemon("--poll 100ms")
     set_disk_fault(fault, optional: true)
     result = run_command(request)
     wait(1s)
@@ -715,8 +728,9 @@ test "a check that passed while the daemon was paused doesn't count once it resu
 // Returns while the daemon is saving the start of `backup`, whose check has just passed.
 fn stall_start() -> HostProcess {
   for line in ["power", "backup", "tidy"] { script(line, takes: 2s) }
-  daemon = start_with([saved_chore("backup", 2h, checks: `"power"`), saved_chore("tidy", 1h)])
-  set_disk_fault(:stalled("/home/ann/.local/state/chores"))
+  save_chores([saved_chore("backup", 2h, checks: `"power"`), saved_chore("tidy", 1h)])
+  daemon = start_daemon("--poll 100ms")
+  set_disk_fault(:stalled(ann_folder.display()))
   wait(2s)
   expect started() == "power"
   daemon
@@ -773,7 +787,8 @@ test "a slow disk doesn't keep a chore from running, if it has no checks to go s
 test "a slow disk doesn't keep a chore with checks from running, or those behind it" {
   on_laptop(() => {
     for line in ["power", "backup", "tidy"] { script(line, takes: 2s) }
-    _ = start_with([saved_chore("backup", 2h, checks: `"power"`), saved_chore("tidy", 1h)])
+    save_chores([saved_chore("backup", 2h, checks: `"power"`), saved_chore("tidy", 1h)])
+    _ = start_daemon("--poll 100ms")
     set_disk_fault(:slow(2m))
     wait(1h)
     expect started() == "power power backup tidy"
@@ -983,7 +998,7 @@ test "the daemon won't run a saved file that others could have planted a chore i
     add("planted")
     first.signal(:kill)
     file_details.chmod(ann_folder, 0o755)
-    file_details.chmod("{ann_folder}/chores.json", 0o664)
+    file_details.chmod(saved_file, 0o664)
     daemon = start_command("daemon --max-load 3 --settle 0s")
     wait(1m)
     expect started() == "" and daemon.exit_code() == 1
@@ -998,10 +1013,9 @@ test "the daemon starts just if no other user can get at the saved chores" {
     first = start_daemon()
     add("secret")
     first.signal(:kill)
-    file: Path = "{ann_folder}/chores.json"
     file_details.chmod(ann_folder, folder_mode)
-    file_details.chmod(file, file_mode)
-    if is_strangers_file { file_details.chown(file, 1001, none) }
+    file_details.chmod(saved_file, file_mode)
+    if is_strangers_file { file_details.chown(saved_file, 1001, none) }
 
     can_swap_file = folder_mode is 0o730 | 0o703
     can_enter = folder_mode is not 0o700 | 0o744
@@ -1061,7 +1075,8 @@ test "runs that are cut short are counted once each, until one succeeds" {
   how = each(Stop.all)
   on_laptop(() => {
     script("backup", takes: 3s)
-    var daemon = start_with([saved_chore("backup", 48h)])
+    save_chores([saved_chore("backup", 48h)])
+    var daemon = start_daemon("--poll 100ms")
     expect late_lines() == "backup is 2d overdue: running for 0s\n"
     for count in 1..=2 {
       stop(daemon, how)
@@ -1090,9 +1105,10 @@ test "a run that's called off wasn't cut short, and nor was a check" {
   is_called_off = each(false, true)
   on_laptop(() => {
     for line in ["power", "backup"] { script(line, takes: 2s) }
-    daemon = start_with([saved_chore("backup", 48h, checks: `"power"`)])
+    save_chores([saved_chore("backup", 48h, checks: `"power"`)])
+    daemon = start_daemon("--poll 100ms")
     if is_called_off {
-      set_disk_fault(:stalled("/home/ann/.local/state/chores"))
+      set_disk_fault(:stalled(ann_folder.display()))
       wait(2s)
     }
 
@@ -1122,9 +1138,7 @@ fn alerts_sent() -> List<Text> {
   inputs
 }
 
-fn start_alerting(options: Str = "") -> HostProcess {
-  start_daemon("--poll 100ms --settle 0s --alert alert {options}")
-}
+const alerting = "--poll 100ms --settle 0s --alert alert"
 
 // Saves two chores whose check fails. Only `backup` is late.
 fn save_blocked_chores() {
@@ -1142,11 +1156,11 @@ test "a late chore that's blocked gets one alert, which a restart doesn't repeat
   how = each(Stop.all)
   on_laptop(() => {
     save_blocked_chores()
-    daemon = start_alerting()
+    daemon = start_daemon(alerting)
     expect late_lines().starts_with("backup is 3d overdue: ") and late_lines().count("\n") == 1
     wait(3500ms)
     stop(daemon, how)
-    _ = start_alerting()
+    _ = start_daemon(alerting)
     expect alerts_sent() == [blocked_line]
     expect chores("show backup").contains("\nlate after  1d\n")
     expect chores("show backup").ends_with("\nalerted     5s ago\n")
@@ -1157,7 +1171,7 @@ test "a late chore that's blocked gets one alert, which a restart doesn't repeat
 test "a reminder comes once --remind has passed" {
   on_laptop(() => {
     save_blocked_chores()
-    _ = start_alerting("--remind 2s")
+    _ = start_daemon("{alerting} --remind 2s")
     wait(1s)
     expect alerts_sent() == [blocked_line]
     wait(400ms)
@@ -1170,7 +1184,7 @@ test "chores that catch up after a holiday are late, but get no alert" {
     script("backup", takes: 2s)
     script("tidy", takes: 0s)
     save_chores([saved_chore("backup", 24h * 14), saved_chore("tidy", 24h * 13)])
-    _ = start_alerting()
+    _ = start_daemon(alerting)
     expect late_lines() == """
       backup is 14d overdue: running for 0s
       tidy is 13d overdue: waiting for backup to finish
@@ -1186,7 +1200,7 @@ test "one alert names a chore that hangs and one that's behind it, once patience
     script("sync", takes: 60s)
     script_alert()
     save_chores([saved_chore("tidy", 24h * 4), saved_chore("sync", 24h * 5)])
-    _ = start_alerting("--patience 2s")
+    _ = start_daemon("{alerting} --patience 2s")
     wait(900ms)
     expect alerts_sent() == []
     wait(400ms)
@@ -1200,7 +1214,7 @@ test "an alert that fails is logged, and tried again after each interval until i
   on_laptop(() => {
     save_blocked_chores()
     script_alert(exit_code: 1)
-    daemon = start_alerting()
+    daemon = start_daemon(alerting)
     wait(1s)
     expect daemon.stderr().contains("the alert exited with 1")
     expect not chores("show backup").contains("alerted") and 10 <= alerts_sent().size <= 20
@@ -1221,9 +1235,9 @@ test "a run that was cut short gets an alert at the next start, which its succes
     script("backup", takes: 3s)
     script_alert(takes: alert_takes)
     save_chores([saved_chore("backup", 48h)])
-    stop(start_alerting(), how)
+    stop(start_daemon(alerting), how)
     expect alerts_sent() == []
-    _ = start_alerting()
+    _ = start_daemon(alerting)
     wait(5s)
     expect alerts_sent() == ["backup is 2d overdue: running for 0s; runs cut short: 1\n"]
     expect chores("late") == "" and not chores("show backup").contains("alerted")
@@ -1236,7 +1250,7 @@ test "an alert that hangs holds nothing up, and is stopped after 30 seconds" {
     save_blocked_chores()
     Exec.register("/bin/sh", Script { steps: [:sleep(60s)], ignores_signals }, ["alert"])
     script("tidy", takes: 0s)
-    daemon = start_alerting()
+    daemon = start_daemon(alerting)
     expect chores("add tidy tidy --every 1d --grace 0s") == "added tidy\n"
     wait(500ms)
     expect started().contains("tidy")
@@ -1253,18 +1267,16 @@ test "an alert that hangs holds nothing up, and is stopped after 30 seconds" {
 
 test "a shutdown stops an alert and a run together, and the alert is still owed" {
   on_laptop(() => {
-    for line in ["sync", "alert"] {
-      Exec.register("/bin/sh", Script { steps: [:sleep(60s)], ignores_signals: true }, [line])
-    }
+    for line in ["sync", "alert"] { script_stubborn(line, takes: 60s) }
 
     save_chores([saved_chore("sync", 48h)])
-    daemon = start_alerting("--patience 1s")
+    daemon = start_daemon("{alerting} --patience 1s")
     wait(1s)
     daemon.signal(:term)
     wait(100ms)
     expect Exec.signals.count(signal => signal is :term) == 2
     expect daemon.wait_for_exit(10s) == 0
-    _ = start_alerting()
+    _ = start_daemon(alerting)
     expect started() == "sync alert sync alert"
   })
 }
@@ -1275,7 +1287,7 @@ test "if no save works, an alert still goes out once, with a chore's output only
     script_alert()
     save_chores([saved_chore("backup", 48h)])
     set_disk_fault(:full)
-    daemon = start_alerting()
+    daemon = start_daemon(alerting)
     wait(3s)
     expect alerts_sent() == [
       "backup is 2d overdue: will retry in 4m 59s, as its last run exited with 1 (0s ago): $(touch owned)\n",
@@ -1286,7 +1298,7 @@ test "if no save works, an alert still goes out once, with a chore's output only
     set_disk_fault(:ok)
     wait(1s)
     stop(daemon, :power_cut)
-    _ = start_alerting()
+    _ = start_daemon(alerting)
     expect alerts_sent().size == 1
   })
 }
@@ -1376,7 +1388,7 @@ test "a chore that's removed and added again isn't silenced by an alert about th
   on_laptop(() => {
     save_blocked_chores()
     script_alert(takes: 5s)
-    _ = start_alerting()
+    _ = start_daemon(alerting)
     _ = chores("remove backup")
     _ = chores("add backup backup --every 1d --grace 0s --check false --late-after 1s")
     wait(5s)
@@ -1418,7 +1430,7 @@ test "a delivery that's slow to save doesn't keep later alerts from going out" {
     script("hang", takes: 24h)
     script_alert(takes: 5s)
     save_chores([saved_chore("backup", 72h, checks: `"hang"`)])
-    _ = start_alerting("--remind 10m")
+    _ = start_daemon("{alerting} --remind 10m")
     set_disk_fault(:slow(1m))
     wait(35m)
     expect alerts_sent().size == 4
@@ -1428,7 +1440,7 @@ test "a delivery that's slow to save doesn't keep later alerts from going out" {
 type Hours = Int where 1 <= it <= 100
 type Happening = sleep(Hours) | restart(Stop, off_for: Hours) | set_alert(works: Bool) | replace
 
-// The model is written from the ticket. `stuck` is always late and blocked, and `fine` is late
+// The model is written from README.md. `stuck` is always late and blocked, and `fine` is late
 // after a long break, but catches up. The steps themselves take far less than half an hour in all.
 test "whatever happens, a stuck chore is reminded of on time, and one that catches up never is" (
   happenings: [Happening; 8],
@@ -1484,9 +1496,6 @@ fn succeeded(name: Str, age: Duration, checks: Str = "") -> Text {
   saved_chore(name, 1000h, checks: checks, more: more)
 }
 
-// The interval is long, so a run that starts within a second wasn't waiting for a round.
-fn start_settled() -> HostProcess { start_daemon("--poll 30s --settle 0s") }
-
 fn ask_for(name: Str) { expect chores("run {name}") == "asked for {name}\n" }
 
 // Returns the value in one row of `show`, if it has that row.
@@ -1504,7 +1513,7 @@ test "a chore that isn't due runs once when it's asked for, and is then due a pe
   on_laptop(() => {
     script("backup", takes: 0s)
     save_chores([succeeded("backup", 5h)])
-    _ = start_settled()
+    _ = start_daemon("--poll 30s --settle 0s")
     ask_for("backup")
     wait(1s)
     expect started() == "backup"
@@ -1530,20 +1539,11 @@ test "a request on the socket runs its chore without low load, and no other" {
   })
 }
 
-// Returns a daily chore that's 5 days overdue and last failed a minute ago, as it was saved before
-// failures that were asked for were told apart.
-fn failed_before(name: Str, count: Int) -> Text {
-  more = """
-    "failures": \{ "count": {count}, "latest": \{ "at": "{ago(1m)}", "ending": \{ "exited": 1 } } },
-    """
-  saved_chore(name, 24h * 5, more: more)
-}
-
 test "a request skips the rest after a failure, and its run is counted as usual" {
   on_laptop(() => {
     script("backup", exit_code: 1, takes: 0s)
-    save_chores([failed_before("backup", 9)])
-    _ = start_settled()
+    save_chores([failed_before("backup", 1m, count: 9)])
+    _ = start_daemon("--poll 30s --settle 0s")
     ask_for("backup")
     wait(1s)
     expect shown("backup", "due") == "5d ago"
@@ -1567,7 +1567,7 @@ fn start_sync(takes: Duration = 3s) -> HostProcess {
     succeeded("a", 1h),
     succeeded("b", 1h),
   ])
-  start_settled()
+  start_daemon("--poll 30s --settle 0s")
 }
 
 test "requests wait for the running chore, and then go first, in the order of asking" {
@@ -1600,7 +1600,7 @@ test "requests are gone once the daemon stops" {
     daemon = start_sync()
     for name in ["a", "b"] { ask_for(name) }
     stop(daemon, how)
-    _ = start_settled()
+    _ = start_daemon("--poll 30s --settle 0s")
     wait(10m)
     expect started() == "sync tidy sync"
   })
@@ -1610,7 +1610,7 @@ test "a request works when every save fails" {
   on_laptop(() => {
     script("backup")
     save_chores([succeeded("backup", 5h)])
-    _ = start_settled()
+    _ = start_daemon("--poll 30s --settle 0s")
     set_disk_fault(each(:full, :error))
     ask_for("backup")
     wait(10m)
@@ -1623,11 +1623,11 @@ test "a chore that isn't due doesn't run again after a run that was cut short" {
   on_laptop(() => {
     script("backup", takes: 3s)
     save_chores([succeeded("backup", 5h)])
-    daemon = start_settled()
+    daemon = start_daemon("--poll 30s --settle 0s")
     ask_for("backup")
     wait(1s)
     stop(daemon, how)
-    _ = start_settled()
+    _ = start_daemon("--poll 30s --settle 0s")
     wait(10m)
     expect started() == "backup" and shown("backup", "state") == "not due yet"
     expect chores("late") == ""
@@ -1639,7 +1639,7 @@ test "a request stands while a check fails, and its run starts once that passes"
     script("power", exit_code: 1, takes: 0s)
     script("backup")
     save_chores([succeeded("backup", 5h, checks: `"power"`)])
-    _ = start_settled()
+    _ = start_daemon("--poll 30s --settle 0s")
     ask_for("backup")
     wait(1500ms)
     expect shown("backup", "state")
@@ -1663,7 +1663,7 @@ test "a chore that isn't due shows that its run failed, and isn't tried again un
   on_laptop(() => {
     script("backup", exit_code: 1, takes: 0s, prints: "no disk\n")
     save_chores([succeeded("backup", 5h)])
-    _ = start_settled()
+    _ = start_daemon("--poll 30s --settle 0s")
     ask_for("backup")
     wait(1500ms)
     expect chores("status") == """
@@ -1690,7 +1690,7 @@ test "asking over and over doesn't shut a ready chore out" {
       succeeded("a", 1h),
       succeeded("b", 1h),
     ])
-    _ = start_settled()
+    _ = start_daemon("--poll 30s --settle 0s")
     for _ in 0..20 {
       for name in ["a", "b"] { _ = run_command("run {name}") }
       wait(1s)
@@ -1705,8 +1705,8 @@ test "a request doesn't give a chore a second turn ahead of a ready one, even af
   on_laptop(() => {
     for name in ["backup", "sync", "tidy"] { script(name, takes: 3s) }
     save_chores([saved_chore("backup", 72h), saved_chore("sync", 48h), saved_chore("tidy", 24h)])
-    stop(start_settled(), how)
-    _ = start_settled()
+    stop(start_daemon("--poll 30s --settle 0s"), how)
+    _ = start_daemon("--poll 30s --settle 0s")
     ask_for("backup")
     wait(10m)
     expect started() == "backup sync tidy backup"
@@ -1717,8 +1717,8 @@ test "a request is answered without waiting for its run's start to be saved" {
   on_laptop(() => {
     script("backup")
     save_chores([succeeded("backup", 5h)])
-    _ = start_settled()
-    set_disk_fault(:stalled("/home/ann/.local/state/chores"))
+    _ = start_daemon("--poll 30s --settle 0s")
+    set_disk_fault(:stalled(ann_folder.display()))
     ask_for("backup")
     wait(1s)
 
@@ -1746,7 +1746,7 @@ test "a check that's listed again after a slow one is run again, and can block i
   on_laptop(() => {
     for line in ["power", "backup"] { script(line, takes: 0s) }
     script("slow", takes: 3s)
-    _ = start_settled()
+    _ = start_daemon("--poll 30s --settle 0s")
     _ = chores("add backup backup --every 1d --grace 0s --check power --check slow --check power")
     wait(1s)
     script("power", exit_code: 1, takes: 0s)
@@ -1759,14 +1759,12 @@ test "a check that's listed again after a slow one is run again, and can block i
 test "a check that's listed twice in a row is run twice" {
   on_laptop(() => {
     for line in ["power", "backup"] { script(line, takes: 0s) }
-    _ = start_settled()
+    _ = start_daemon("--poll 30s --settle 0s")
     _ = chores("add backup backup --every 1d --grace 0s --check power --check power")
     wait(1s)
     expect started() == "power power backup"
   })
 }
-
-fn start_brisk() -> HostProcess { start_daemon("--poll 1s --settle 0s") }
 
 fn listed() -> Text {
   chores("status").lines()[1..].map(row => "{row.cut(' ').0}").join(" ")
@@ -1796,16 +1794,16 @@ fn lose_folder(loss: Loss) {
 test "a daemon whose folder is deleted exits, and leaves the new one's chores alone" {
   on_laptop(() => {
     for name in ["old", "backup"] { script(name, takes: 0s) }
-    first = start_brisk()
+    first = start_daemon("--poll 1s --settle 0s")
     _ = chores("add old old --every 3s --grace 0s")
     wait(200ms)
     lose_folder(:deleted)
-    second = start_brisk()
+    second = start_daemon("--poll 1s --settle 0s")
     _ = chores("add backup backup --every 1d --grace 0s")
     expect first.wait_for_exit(1s) == 1
     wait(5s)
     stop(second, :shutdown)
-    _ = start_brisk()
+    _ = start_daemon("--poll 1s --settle 0s")
     expect listed() == "backup" and started() == "old backup"
   })
 }
@@ -1814,18 +1812,18 @@ test "a run that ends after its daemon has lost the folder isn't saved over the 
   loss = each(Loss.emptied, Loss.moved)
   on_laptop(() => {
     script("old", takes: 3s)
-    first = start_settled()
+    first = start_daemon("--poll 30s --settle 0s")
     _ = chores("add old old --every 1d --grace 0s")
     wait(200ms)
     lose_folder(loss)
-    second = start_settled()
+    second = start_daemon("--poll 30s --settle 0s")
     add("backup")
     wait(5s)
     for daemon in [first, second] {
       if daemon.exit_code() is none { stop(daemon, :shutdown) }
     }
 
-    _ = start_settled()
+    _ = start_daemon("--poll 30s --settle 0s")
     expect listed() == "backup"
   })
 }
@@ -1856,7 +1854,7 @@ fn chore_facing(prospect: Prospect) -> Text {
 }
 
 fn saved_files() -> (Text?, Text?) {
-  (read_file(state_file), read_file("/home/ann/.local/state/chores.old/chores.json"))
+  (read_file(saved_file.display()), read_file("/home/ann/.local/state/chores.old/chores.json"))
 }
 
 test "a daemon that has lost its folder or its lock saves and starts nothing, and exits with 1" {
@@ -1890,7 +1888,7 @@ test "a save that's under way when the folder is lost never lands on a new daemo
     add("old")
 
     // The save is held up, either before it has written anything or just before it takes effect.
-    set_disk_fault(if is_paused { :stalled(state_file) } else { :slow(5s) })
+    set_disk_fault(if is_paused { :stalled(saved_file.display()) } else { :slow(5s) })
     client = start_command("add late late --every 1d --grace 6h")
     wait(1s)
     if is_paused { first.signal(:stop) }
@@ -1919,7 +1917,7 @@ test "a linked folder works, until the link leads somewhere else" {
     for folder in ["one", "two"] { io.make_private_folders("/mnt/{folder}") }
     io.make_private_folders("/home/ann/.local/state")
     file_details.make_symlink("/mnt/one", ann_folder)
-    daemon = start_brisk()
+    daemon = start_daemon("--poll 1s --settle 0s")
     wait(5s)
     add("backup")
     expect read_file("/mnt/one/chores.json") is not none
@@ -1934,7 +1932,7 @@ test "a chore that's asked for and fails just before it's due still runs on time
   on_laptop(() => {
     script("backup", exit_code: 1, takes: 0s)
     save_chores([succeeded("backup", 24h - 4s)])
-    _ = start_brisk()
+    _ = start_daemon("--poll 1s --settle 0s")
     _ = chores("replace backup backup --every 1d --grace 0s --late-after 2s")
     ask_for("backup")
     wait(200ms)
@@ -1950,8 +1948,8 @@ test "a chore that's asked for and fails just before it's due still runs on time
 test "failed requests neither lengthen a rest nor double the next, even after a restart" {
   on_laptop(() => {
     script("backup", exit_code: 1, takes: 0s)
-    save_chores([failed_before("backup", 1)])
-    var daemon = start_brisk()
+    save_chores([failed_before("backup", 1m)])
+    var daemon = start_daemon("--poll 1s --settle 0s")
     for _ in 0..9 {
       ask_for("backup")
       wait(1s)
@@ -1961,7 +1959,7 @@ test "failed requests neither lengthen a rest nor double the next, even after a 
       expect shown("backup", "failures") == "10 in a row; the last exited with 1"
       expect_state("backup", "will retry in 3m")
       stop(daemon, how)
-      daemon = start_brisk()
+      daemon = start_daemon("--poll 1s --settle 0s")
     }
 
     wait(4m)
@@ -1975,7 +1973,7 @@ test "a chore that's due gets its ordinary run after one that was asked for has 
     script("sync", takes: 3s)
     script("backup", exit_code: 1, takes: 0s)
     save_chores([saved_chore("sync", 72h), saved_chore("backup", 48h)])
-    _ = start_brisk()
+    _ = start_daemon("--poll 1s --settle 0s")
     ask_for("backup")
     wait(3s)
     expect started() == "sync backup backup"
@@ -1986,16 +1984,16 @@ test "a chore that's due gets its ordinary run after one that was asked for has 
 
 // Returns while `backup` is running. At a shutdown it lasts until it's killed, 10 seconds later.
 fn start_stubborn_run() -> HostProcess {
-  Exec.register("/bin/sh", Script { steps: [:sleep(1h)], ignores_signals: true }, ["backup"])
+  script_stubborn("backup", takes: 1h)
   save_chores([saved_chore("backup", 1h)])
-  start_settled()
+  start_daemon("--poll 30s --settle 0s")
 }
 
 test "a daemon that's started during another's shutdown takes over once that has exited" {
   on_laptop(() => {
     first = start_stubborn_run()
     first.signal(:term)
-    second = start_brisk()
+    second = start_daemon("--poll 1s --settle 0s")
     wait(8s)
     expect started() == "backup" and first.exit_code() is none
     wait(2s)
@@ -2017,7 +2015,7 @@ test "however the old daemon goes while a new one waits, the new one takes over"
   delay: Tenths,
 ) {
   on_laptop(() => {
-    first = start_brisk()
+    first = start_daemon("--poll 1s --settle 0s")
     second = start_command("daemon")
     wait(100ms * delay)
     add("kept")
@@ -2059,12 +2057,12 @@ test "a daemon that's waiting starts and saves nothing, and a signal ends it at 
     script("backup")
     _ = start_daemon()
     add("backup")
-    saved = read_file(state_file)
+    saved = read_file(saved_file.display())
     second = start_daemon("--max-load 3 --settle 0s")
     wait(5s)
     second.signal(signal)
     expect second.wait_for_exit(10ms) == 0
-    expect started() == "" and read_file(state_file) == saved and listed() == "backup"
+    expect started() == "" and read_file(saved_file.display()) == saved and listed() == "backup"
   })
 }
 
@@ -2077,8 +2075,6 @@ test "a daemon that has waited won't start in a folder that was opened to others
     expect second.wait_for_exit(1s) == 1 and second.stderr().contains("other users can write in")
   })
 }
-
-const saved_file: Path = "/home/ann/.local/state/chores/chores.json"
 
 test "a saved file that's a link to nowhere stops the daemon, until it's mended or deleted" {
   is_mended = each(false, true)
