@@ -6,22 +6,22 @@ import net
 import sockets { Sockets }
 import streams
 import tasks
-import time
 import unix { Process }
 import server/scenarios {
   CommandResult, DiskFault, HostProcess, becomes_true, move_clock, power_loss, read_file,
   remove_file, run_command, set_disk_fault, start_command, wait, write_file,
 }
+import ./scenes/laptop {
+  Stop, SyncSeconds, add, ann_folder, ask_for, busy, chores, expect_refusal, expect_state,
+  late_lines, listed, quiet, saved_file, script, script_alert, script_stubborn, set_load, shown,
+  sleep_for, start_daemon, started, stop,
+}
+import ./scenes/saved_chores { ago, failed_before, save_chores, saved_chore, succeeded }
 
 with scenarios
 
-const ann_folder: Path = "/home/ann/.local/state/chores"
-const saved_file: Path = "/home/ann/.local/state/chores/chores.json"
-const quiet = "0.10 0.00 0.00 1/152 2402\n"
-const busy = "2.50 0.00 0.00 1/152 2402\n"
-
 // The machine starts out busy, so a chore doesn't run until the test lets it.
-fn on_laptop(scene: fn()) {
+pub fn on_laptop(scene: fn()) {
   scenarios.run(
     main,
     autostart: false,
@@ -29,29 +29,6 @@ fn on_laptop(scene: fn()) {
     files: [("/proc/loadavg", busy)],
     scene,
   )
-}
-
-fn start_daemon(options: Str = "") -> HostProcess {
-  process = start_command("daemon {options}")
-  wait(1s)
-  expect process.exit_code() is none
-  process
-}
-
-// Runs a command that has to succeed, and returns what it printed.
-fn chores(arguments: Str) -> Text {
-  result = run_command(arguments)
-  expect result.stderr == "" and result.exit_code == 0
-  result.stdout
-}
-
-fn expect_refusal(arguments: Str, reason: Str) {
-  expect run_command(arguments) == CommandResult { exit_code: 1, stderr: "chores: {reason}\n" }
-}
-
-// Adds a daily chore whose command is its name.
-fn add(name: Str, options: Str = "") {
-  expect chores("add {name} {name} --every 1d --grace 6h {options}") == "added {name}\n"
 }
 
 test "a chore is added, explained, replaced and removed" {
@@ -175,23 +152,6 @@ test "a damaged file stops the daemon, and is left as it is" {
     expect read_file(saved_file.display()) == contents
   })
 }
-
-// Says what a shell line does from now on.
-fn script(line: Str, exit_code: Int = 0, takes: Duration = 1s, prints: Str = "") {
-  Exec.register("/bin/sh", Script { code: exit_code, steps: [:stdout(prints), :sleep(takes)] }, [
-    line,
-  ])
-}
-
-// The same, for a line that only SIGKILL can stop.
-fn script_stubborn(line: Str, takes: Duration) {
-  Exec.register("/bin/sh", Script { steps: [:sleep(takes)], ignores_signals: true }, [line])
-}
-
-// Lists the shell lines that have been started so far.
-fn started() -> Text { Exec.calls.map(words => words[3]).join(" ") }
-
-fn set_load(loadavg: Str) { write_file("/proc/loadavg", loadavg) }
 
 test "chores wait for a quiet moment, and then run one at a time" {
   on_laptop(() => {
@@ -320,37 +280,6 @@ test "a run that's cut short is done again at the next start" {
   })
 }
 
-// Returns a chore that has never succeeded, as chores.json holds it. Its command is
-// its name, and `more` has any other fields.
-fn saved_chore(
-  name: Str,
-  overdue: Duration,
-  period: Duration = 24h,
-  checks: Str = "",
-  more: Str = "",
-  grace: Duration = 0s,
-) -> Text {
-  """
-    "{name}": \{
-      "definition": \{
-        "command": "{name}", "period": {period.seconds()}, "grace": {grace.seconds()},
-        "checks": [{checks}]
-      },
-      {more}
-      "added": "{ago(overdue)}"
-    }
-    """
-}
-
-fn ago(length: Duration) -> Text { time.format(Clock.now() - length) }
-
-// Leaves these chores for the next daemon to find, on a quiet machine.
-fn save_chores(entries: [Text]) {
-  start_daemon().signal(:kill)  // This makes the private folder.
-  write_file(saved_file.display(), "\{ \"chores\": \{ {entries.join(", ")} } }")
-  set_load(quiet)
-}
-
 test "a chore that takes longer than the machine stays on doesn't shut the others out" {
   signal = each(unix.SignalKind.term, unix.SignalKind.kill)
   on_laptop(() => {
@@ -398,15 +327,6 @@ test "a failing chore whose rest is used up by slow checks doesn't shut another 
     wait(5s)
     expect started().starts_with("slow slow a slow slow good")
   })
-}
-
-// Returns a daily chore that's 5 days overdue and last failed this long ago, as it was saved before
-// failures that were asked for were told apart.
-fn failed_before(name: Str, age: Duration, count: Int = 1, more: Str = "") -> Text {
-  failures = """
-    "failures": \{ "count": {count}, "latest": \{ "at": "{ago(age)}", "ending": \{ "exited": 1 } } },
-    """
-  saved_chore(name, 24h * 5, more: failures + more)
 }
 
 // Plays three chores that all succeed. The most overdue one failed 10 minutes ago.
@@ -477,7 +397,6 @@ type Minutes = Int where 1 <= it <= 5
 type Habit { takes: Minutes, succeeds: Bool, is_frequent: Bool, check: Check }
 type Check = absent | passing | hanging
 type Session { lasts: Minutes, ends_by: Stop }
-type Stop = shutdown | crash | power_cut
 
 // Scripts a chore and its check, and returns it as it's saved.
 fn chore_with(habit: Habit, name: Str) -> Text {
@@ -675,9 +594,6 @@ test "clients that stay silent can't keep the owner out for good" {
   })
 }
 
-// To the daemon, a sleep is a jump of the wall clock in which no time passes.
-fn sleep_for(length: Duration) { move_clock(length) }
-
 test "a chore that fell due during a sleep doesn't start the moment that the lid opens" {
   on_laptop(() => {
     script("backup")
@@ -794,8 +710,6 @@ test "a slow disk doesn't keep a chore with checks from running, or those behind
     expect started() == "power power backup tidy"
   })
 }
-
-type SyncSeconds = Int where 0 <= it <= 180
 
 test "however slow the disk is, each chore runs once, on a fresh pass, and that's saved" (
   sync_seconds: SyncSeconds,
@@ -1026,13 +940,6 @@ test "the daemon starts just if no other user can get at the saved chores" {
   })
 }
 
-// Returns what `late` prints, which has to be something.
-fn late_lines() -> Text {
-  result = run_command("late")
-  expect result.stderr == "" and result.exit_code == 3
-  result.stdout
-}
-
 test "a chore is late once it's overdue by its grace and its period, or by its --late-after" {
   on_laptop(() => {
     for name in ["usual", "strict"] { script(name, takes: 1h) }
@@ -1059,16 +966,6 @@ test "a chore is late once it's overdue by its grace and its period, or by its -
     expect chores("show usual").contains("\ngrace       6h\nlate after  1d 6h\n")
     expect chores("show strict").contains("\nlate after  2h\n")
   })
-}
-
-fn stop(daemon: HostProcess, how: Stop) {
-  match how {
-    :shutdown => daemon.signal(:term)
-    :crash => daemon.signal(:kill)
-    :power_cut => power_loss()
-  }
-
-  expect daemon.wait_for_exit(1s) is not none
 }
 
 test "runs that are cut short are counted once each, until one succeeds" {
@@ -1119,13 +1016,6 @@ test "a run that's called off wasn't cut short, and nor was a check" {
     _ = start_daemon()
     expect late_lines() == "backup is 2d overdue: running the check `power`\n"
   })
-}
-
-// Says what the shell line `alert` does from now on.
-fn script_alert(exit_code: Int = 0, takes: Duration = 0s) {
-  Exec.register("/bin/sh", Script { code: exit_code, steps: [:read_to_end, :sleep(takes)] }, [
-    "alert",
-  ])
 }
 
 // Lists the input of each alert that has been started so far.
@@ -1490,25 +1380,6 @@ test "whatever happens, a stuck chore is reminded of on time, and one that catch
   })
 }
 
-// Returns a daily chore whose last run succeeded this long ago, as chores.json holds it.
-fn succeeded(name: Str, age: Duration, checks: Str = "") -> Text {
-  more = "\"last_start\": \"{ago(age)}\", \"last_success\": \"{ago(age)}\","
-  saved_chore(name, 1000h, checks: checks, more: more)
-}
-
-fn ask_for(name: Str) { expect chores("run {name}") == "asked for {name}\n" }
-
-// Returns the value in one row of `show`, if it has that row.
-fn shown(name: Str, label: Str) -> Text? {
-  details = chores("show {name}")
-  row = try details.lines().first_where(row => row.starts_with("{label}  "))
-  row.trim_prefix(label).trim()
-}
-
-fn expect_state(name: Str, beginning: Str) {
-  expect shown(name, "state") is some(state) and state.starts_with(beginning)
-}
-
 test "a chore that isn't due runs once when it's asked for, and is then due a period later" {
   on_laptop(() => {
     script("backup", takes: 0s)
@@ -1764,10 +1635,6 @@ test "a check that's listed twice in a row is run twice" {
     wait(1s)
     expect started() == "power power backup"
   })
-}
-
-fn listed() -> Text {
-  chores("status").lines()[1..].map(row => "{row.cut(' ').0}").join(" ")
 }
 
 // Ways to take the state folder or its lock away from a daemon.
