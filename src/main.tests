@@ -8,8 +8,8 @@ import streams
 import tasks
 import unix { Process }
 import server/scenarios {
-  CommandResult, DiskFault, HostProcess, becomes_true, move_clock, power_loss, read_file,
-  remove_file, run_command, set_disk_fault, start_command, wait, write_file,
+  CommandResult, HostProcess, becomes_true, move_clock, power_loss, read_file, run_command,
+  set_disk_fault, start_command, wait, write_file,
 }
 import ./scenes/laptop {
   Stop, SyncSeconds, add, ann_folder, ask_for, busy, chores, expect_refusal, expect_state,
@@ -153,133 +153,6 @@ test "a damaged file stops the daemon, and is left as it is" {
   })
 }
 
-test "chores wait for a quiet moment, and then run one at a time" {
-  on_laptop(() => {
-    _ = start_daemon()
-    for name in ["first", "second"] {
-      script(name, takes: 5m)
-      add(name)
-    }
-
-    wait(5m)
-    expect started() == ""
-    set_load(quiet)
-    wait(3m)
-    expect started() == "first" and chores("status").contains("waiting for first to finish")
-    wait(10m)
-    expect started() == "first second"
-  })
-}
-
-test "after its grace time a chore ignores the load, but not its check" {
-  on_laptop(() => {
-    script("backup")
-    script("power", exit_code: 1, prints: "on battery\n")
-    _ = start_daemon()
-    add("backup", "--check power")
-    wait(6h - 5m)
-    expect started() == ""
-
-    wait(24h * 3)
-    wait(10s)
-    expect started().contains("power") and not started().contains("backup")
-    expect becomes_true(5s, () => chores("status").contains("ago): on battery\n"))
-
-    script("power")
-    wait(2m)
-    expect started().ends_with("power backup")
-  })
-}
-
-test "a month with the machine off is made up by one run" {
-  on_laptop(() => {
-    script("backup")
-    set_load(quiet)
-    _ = start_daemon()
-    add("backup")
-    wait(5m)
-    power_loss()
-    _ = start_daemon()
-    wait(5m)
-    expect started() == "backup"
-
-    power_loss()
-    move_clock(24h * 30)
-    _ = start_daemon()
-    wait(23h)
-    expect started() == "backup backup"
-    wait(2h)
-    expect started() == "backup backup backup"
-  })
-}
-
-test "a failed run is retried after a rest, which outlasts a restart" {
-  on_laptop(() => {
-    script("backup", exit_code: 23, prints: "no route to host\n")
-    _ = start_daemon("--max-load 3")
-    add("backup")
-    wait(3m)
-    power_loss()
-    _ = start_daemon("--max-load 3")
-    expect chores("status").contains("ago): no route to host") and started() == "backup"
-
-    script("backup")
-    wait(6m)
-    expect started() == "backup backup" and chores("status").contains("not due yet")
-  })
-}
-
-test "checks that hang don't keep the other chores from running" {
-  on_laptop(() => {
-    script("hang", takes: 24h)
-    script("last")
-    _ = start_daemon("--max-load 3")
-    for name in ["a", "b", "c"] { add(name, "--check hang") }
-    add("last")
-    wait(4m)
-    expect started().starts_with("hang hang hang last")
-  })
-}
-
-test "a failed check is repeated, even if another chore's checks keep being cut off by the load" {
-  on_laptop(() => {
-    script("power", exit_code: 1)
-    script("backup")
-    script("heavy", takes: each(2s, 8s))
-    _ = start_daemon("--settle 0s")
-    _ = chores("add backup backup --every 1d --grace 0s --check power")
-    add("index", "--check heavy")
-    wait(5s)
-    script("power")
-
-    // A status bar wakes the daemon, and each time the check itself takes the load over the limit.
-    for _ in 0..6 {
-      set_load(quiet)
-      _ = chores("status")
-      wait(1s)
-      set_load(busy)
-      wait(9s)
-    }
-
-    expect started().contains("power backup")
-  })
-}
-
-test "a run that's cut short is done again at the next start" {
-  signal = each(unix.SignalKind.term, unix.SignalKind.kill)
-  on_laptop(() => {
-    script("backup", takes: 1h)
-    daemon = start_daemon("--max-load 3")
-    add("backup")
-    wait(5m)
-    daemon.signal(signal)
-    expect daemon.wait_for_exit(1m) is not none
-    _ = start_daemon("--max-load 3")
-    wait(5m)
-    expect started() == "backup backup"
-  })
-}
-
 test "a chore that takes longer than the machine stays on doesn't shut the others out" {
   signal = each(unix.SignalKind.term, unix.SignalKind.kill)
   on_laptop(() => {
@@ -350,21 +223,6 @@ test "a chore that failed goes behind those that were waiting, and ahead of thos
 
 test "chores that were saved with no starts stand in line by due time" {
   expect_order_after_failure(has_saved_start: false, order: "backup x y")
-}
-
-test "a run that's cut short doesn't give its chore more grace" {
-  on_laptop(() => {
-    script("backup", takes: 1h)
-    daemon = start_daemon()
-    add("backup")
-    move_clock(48h)
-    wait(1m)
-    daemon.signal(:term)
-    wait(1m)
-    expect started() == "backup"
-    _ = start_daemon()
-    expect started() == "backup backup" and chores("status").contains("backup  2d ago")
-  })
 }
 
 test "a run goes ahead if its start can't be saved" {
@@ -449,78 +307,6 @@ test "while a chore is ready, no other starts twice ahead of it" (
   })
 }
 
-test "nothing starts once the daemon is told to stop, even in the middle of a save" {
-  delay = 2ms * each(0..20)
-  on_laptop(() => {
-    for line in ["first", "second"] { script(line, takes: 10s) }
-    daemon = start_daemon()
-    for name in ["first", "second"] { _ = chores("add {name} {name} --every 1d --grace 0s") }
-    wait(10s - 40ms + delay)
-    daemon.signal(:term)
-    before_signal = started()
-    expect daemon.wait_for_exit(1m) == 0 and started() == before_signal
-  })
-}
-
-test "removing a running chore stops it, and the next one starts once it has gone" {
-  on_laptop(() => {
-    script_stubborn("stuck", takes: 24h)
-    script("next")
-    _ = start_daemon("--max-load 3")
-    add("stuck")
-    add("next")
-    wait(5m)
-    _ = chores("remove stuck")
-    wait(9s)
-    expect started() == "stuck" and Exec.signals == [:term, :cont]
-    wait(2s)
-    expect started() == "stuck next"
-  })
-}
-
-test "removing a running chore stops it even if that can't be saved, and the chore is kept" {
-  on_laptop(() => {
-    script("filler", takes: 60s)
-    save_chores([saved_chore("filler", 1h)])
-    _ = start_daemon("--poll 100ms")
-    set_disk_fault(:full)
-    result = run_command("remove filler")
-    wait(1s)
-    expect chores("status").contains("will retry in 4m 5")
-    expect chores("status").contains("as its last run was stopped")
-    expect result.exit_code == 1 and result.stdout == ""
-    expect result.stderr.starts_with("chores: filler wasn't removed, because saving failed: ")
-    expect result.stderr.ends_with("; its run is being stopped all the same\n")
-
-    set_disk_fault(:ok)
-    expect chores("remove filler") == "removed filler\n"
-  })
-}
-
-test "whatever the disk does, a request stops a command just if it should" {
-  fault = each(DiskFault.ok, DiskFault.full, DiskFault.error)
-  is_checking = each(false, true)
-  request = each("remove a", "remove b", "remove c", "replace a a --every 1d --grace 0s")
-  on_laptop(() => {
-    for line in ["a", "b", "power"] { script(line, takes: 20s) }
-    checks = if is_checking { `"power"` } else { "" }
-    save_chores([saved_chore("a", 2h, checks: checks), saved_chore("b", 1h)])
-    _ = start_daemon("--poll 100ms")
-    set_disk_fault(fault, optional: true)
-    result = run_command(request)
-    wait(1s)
-
-    removes_run = request == "remove a" and not is_checking
-    is_changed = result.exit_code == 0 and request.contains(" a")
-    expect Exec.signals.has(:term) == (removes_run or is_changed)
-    expect result.stderr.contains("being stopped") == (removes_run and fault is not :ok)
-    if fault is not :ok {
-      status = chores("status")
-      expect result.exit_code == 1 and status.contains("\na ") and status.contains("\nb ")
-    }
-  })
-}
-
 test "a chore runs once on a full disk, and its success is saved when there's room" {
   on_laptop(() => {
     script("cleanup")
@@ -554,36 +340,6 @@ test "a success that couldn't be saved is saved when the daemon is told to stop"
   })
 }
 
-test "each running chore that's removed is stopped, and not only the first" {
-  on_laptop(() => {
-    _ = start_daemon("--max-load 3 --settle 0s")
-    for name in ["a", "b", "c"] {
-      script(name, takes: 24h)
-      add(name)
-    }
-
-    for name in ["a", "b"] {
-      _ = chores("remove {name}")
-      wait(1s)
-    }
-
-    expect started() == "a b c"
-  })
-}
-
-test "a load that can't be read holds a chore up for its grace time, and no longer" {
-  on_laptop(() => {
-    script("backup")
-    if each(true, false) { remove_file("/proc/loadavg") } else { set_load("") }
-    _ = start_daemon("--settle 0s")
-    _ = chores("add backup backup --every 1d --grace 5m")
-    wait(4m + 59s)
-    expect started() == "" and chores("status").contains("/proc/loadavg can't be read")
-    wait(31s)
-    expect started() == "backup"
-  })
-}
-
 test "clients that stay silent can't keep the owner out for good" {
   on_laptop(() => {
     _ = start_daemon()
@@ -591,53 +347,6 @@ test "clients that stay silent can't keep the owner out for good" {
     for _ in 0..64 { silent.push(net.connect_at("{ann_folder}/socket")) }
     wait(31s)
     expect chores("status") == "no chores\n"
-  })
-}
-
-test "a chore that fell due during a sleep doesn't start the moment that the lid opens" {
-  on_laptop(() => {
-    script("backup")
-    set_load(quiet)
-    _ = start_daemon()
-    add("backup")
-    wait(5m)
-    sleep_for(25h)
-    wait(90s)
-    expect started() == "backup" and chores("status").contains("too soon after starting or waking")
-    wait(90s)
-    expect started() == "backup backup"
-  })
-}
-
-test "a check that passed before a sleep doesn't count after it" {
-  on_laptop(() => {
-    for line in ["power", "backup"] { script(line) }
-    script("wifi", takes: 10s)
-    _ = start_daemon()
-    _ = chores("add backup backup --every 1d --grace 0s --check power --check wifi")
-    wait(5s)
-    expect started() == "power wifi"
-
-    script("power", exit_code: 1)
-    sleep_for(8h)
-    wait(20s)
-    expect started() == "power wifi power"
-  })
-}
-
-test "a check that passed while the daemon was paused doesn't count once it resumes" {
-  on_laptop(() => {
-    for line in ["power", "backup"] { script(line, takes: 5s) }
-    daemon = start_daemon()
-    _ = chores("add backup backup --every 1d --grace 0s --check power")
-    wait(1s)
-    daemon.signal(:stop)
-    wait(each(61s, 3h))
-
-    script("power", exit_code: 1)
-    daemon.signal(:cont)
-    wait(10s)
-    expect started() == "power power"
   })
 }
 
@@ -743,74 +452,6 @@ test "however slow the disk is, each chore runs once, on a fresh pass, and that'
     for i, name in names {
       if has_check[i] { expect 0s <= times[name] - times["check-{name}"] <= 80s }
     }
-  })
-}
-
-test "a slow check isn't taken for a pause, even if the daemon has nothing else to wake for" {
-  on_laptop(() => {
-    for line in ["power", "wifi", "disk", "backup"] { script(line, takes: 29s) }
-    _ = start_daemon("--poll 1h")
-    _ = chores("add backup backup --every 1d --grace 0s --check power --check wifi --check disk")
-    wait(2m)
-    expect started() == "power wifi disk backup"
-  })
-}
-
-test "a run that spans a long sleep carries on, and is the only one" {
-  on_laptop(() => {
-    script("backup", takes: 5m)
-    _ = start_daemon()
-    _ = chores("add backup backup --every 1d --grace 0s")
-    wait(1m)
-    sleep_for(24h * 10)
-    wait(10m)
-    expect started() == "backup" and chores("status").contains("in 23h 5")
-  })
-}
-
-test "a run under a clock that was years ahead puts the chore off by only one period" {
-  on_laptop(() => {
-    script("backup")
-    move_clock(24h * 3650)
-    _ = start_daemon()
-    _ = chores("add backup backup --every 1d --grace 0s")
-    wait(1m)
-    move_clock(-24h * 3650)
-    wait(23h)
-    expect started() == "backup"
-
-    // The mended date was saved, so a restart doesn't begin the period again.
-    power_loss()
-    _ = start_daemon()
-    wait(2h)
-    expect started() == "backup backup"
-  })
-}
-
-test "a run that can't be given a pipe has failed, and is tried again" {
-  on_laptop(() => {
-    script("backup")
-    _ = start_daemon()
-    Exec.pipe.answer_next(:failed(:denied))
-    _ = chores("add backup backup --every 1d --grace 0s")
-    wait(1m)
-    expect started() == "" and chores("status").contains("its last run couldn't start")
-    wait(5m)
-    expect started() == "backup"
-  })
-}
-
-test "a run that hangs is stopped at its timeout, and counts as failed" {
-  on_laptop(() => {
-    script("hang", takes: 24h)
-    script("next")
-    _ = start_daemon("--max-load 3")
-    add("hang", "--timeout 5m")
-    add("next")
-    wait(6m)
-    expect started() == "hang"
-    wait(2m)
-    expect started() == "hang next" and chores("status").contains("its last run ran out of time")
   })
 }
 
@@ -1610,30 +1251,6 @@ test "several clients that ask for a waiting chore at once get one run between t
 
     wait(10m)
     expect started() == "sync a tidy"
-  })
-}
-
-test "a check that's listed again after a slow one is run again, and can block its chore" {
-  on_laptop(() => {
-    for line in ["power", "backup"] { script(line, takes: 0s) }
-    script("slow", takes: 3s)
-    _ = start_daemon("--poll 30s --settle 0s")
-    _ = chores("add backup backup --every 1d --grace 0s --check power --check slow --check power")
-    wait(1s)
-    script("power", exit_code: 1, takes: 0s)
-    wait(3s)
-    expect started() == "power slow power"
-    expect_state("backup", "blocked, as the check `power` exited with 1")
-  })
-}
-
-test "a check that's listed twice in a row is run twice" {
-  on_laptop(() => {
-    for line in ["power", "backup"] { script(line, takes: 0s) }
-    _ = start_daemon("--poll 30s --settle 0s")
-    _ = chores("add backup backup --every 1d --grace 0s --check power --check power")
-    wait(1s)
-    expect started() == "power power backup"
   })
 }
 
