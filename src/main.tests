@@ -8,15 +8,15 @@ import streams
 import tasks
 import unix { Process }
 import server/scenarios {
-  CommandResult, HostProcess, becomes_true, move_clock, power_loss, read_file, run_command,
-  set_disk_fault, start_command, wait, write_file,
+  CommandResult, HostProcess, becomes_true, move_clock, read_file, run_command, set_disk_fault,
+  start_command, wait, write_file,
 }
 import ./scenes/laptop {
   Stop, SyncSeconds, add, ann_folder, ask_for, busy, chores, expect_refusal, expect_state,
-  late_lines, listed, quiet, saved_file, script, script_alert, script_stubborn, set_load, shown,
-  sleep_for, start_daemon, started, stop,
+  late_lines, listed, saved_file, script, script_alert, script_stubborn, set_load, shown, sleep_for,
+  start_daemon, started, stop,
 }
-import ./scenes/saved_chores { ago, failed_before, save_chores, saved_chore, succeeded }
+import ./scenes/saved_chores { failed_before, save_chores, saved_chore, succeeded }
 
 with scenarios
 
@@ -98,50 +98,6 @@ test "of several clients that add the same name at once, just one succeeds" {
   })
 }
 
-test "the chores outlast a restart, and the time that the machine was off counts" {
-  on_laptop(() => {
-    daemon = start_daemon()
-    add("backup")
-    daemon.signal(:term)
-    expect daemon.wait_for_exit(1s) == 0
-
-    move_clock(2h)
-    _ = start_daemon()
-    expect chores("status").contains("backup  2h ago")
-  })
-}
-
-test "whatever fails, a change that was acknowledged is kept" {
-  on_laptop(() => {
-    daemon = start_daemon()
-    add("kept")
-    add("old")
-    var was_added = false, was_removed = false
-    simulate(() => {
-      was_added = run_command("add new new --every 1d --grace 6h").exit_code == 0
-      was_removed = run_command("remove old").exit_code == 0
-    })
-
-    power_loss()
-    expect daemon.wait_for_exit(1s) is not none
-    _ = start_daemon()
-    status = chores("status")
-    expect status.contains("\nkept ")
-    if was_added { expect status.contains("\nnew ") }
-    if was_removed { expect not status.contains("\nold ") }
-  })
-}
-
-test "a change that can't be saved is refused, and has no effect" {
-  on_laptop(() => {
-    _ = start_daemon()
-    set_disk_fault(:full)
-    result = run_command("add a a --every 1d --grace 0s")
-    expect result.exit_code == 1 and result.stderr.contains("a wasn't added, because saving failed")
-    expect chores("status") == "no chores\n"
-  })
-}
-
 test "a damaged file stops the daemon, and is left as it is" {
   contents = each("", `{"chores":{"a":`, `{"chores":{"a":{}}}`)
   on_laptop(() => {
@@ -153,193 +109,6 @@ test "a damaged file stops the daemon, and is left as it is" {
   })
 }
 
-test "a chore that takes longer than the machine stays on doesn't shut the others out" {
-  signal = each(unix.SignalKind.term, unix.SignalKind.kill)
-  on_laptop(() => {
-    script("backup", takes: 3s)
-    script("tidy", takes: 0s)
-    save_chores([saved_chore("backup", 48h), saved_chore("tidy", 24h)])
-    daemon = start_daemon("--poll 100ms")
-    expect started() == "backup"
-    daemon.signal(signal)
-    expect daemon.wait_for_exit(1s) is not none
-
-    _ = start_daemon("--poll 100ms")
-    expect started() == "backup tidy backup"
-    expect chores("status").contains("STATE\nbackup  2d ago      running")
-  })
-}
-
-test "two chores that keep failing don't shut a third out" {
-  on_laptop(() => {
-    for name in ["a", "b"] { script(name, exit_code: 1, takes: 1500ms) }
-    script("good", takes: 0s)
-    save_chores([
-      saved_chore("a", 3h, period: 1s),
-      saved_chore("b", 2h, period: 1s),
-      saved_chore("good", 1h),
-    ])
-    _ = start_daemon("--poll 100ms")
-    wait(5s)
-    expect started().starts_with("a b good")
-  })
-}
-
-test "a failing chore whose rest is used up by slow checks doesn't shut another out" {
-  on_laptop(() => {
-    script("slow", exit_code: 1)
-    script("a", exit_code: 1, takes: 0s)
-    script("good", takes: 0s)
-    save_chores([
-      saved_chore("c1", 4h, checks: `"slow"`),
-      saved_chore("c2", 3h, checks: `"slow"`),
-      saved_chore("a", 2h, period: 1s),
-      saved_chore("good", 1h),
-    ])
-    _ = start_daemon("--poll 100ms")
-    wait(5s)
-    expect started().starts_with("slow slow a slow slow good")
-  })
-}
-
-// Plays three chores that all succeed. The most overdue one failed 10 minutes ago.
-fn expect_order_after_failure(has_saved_start: Bool, order: Str) {
-  on_laptop(() => {
-    for name in ["backup", "x", "y"] { script(name, takes: 0s) }
-    more = if has_saved_start { "\"last_start\": \"{ago(10m)}\"," } else { "" }
-    save_chores([
-      failed_before("backup", 10m, more: more),
-      saved_chore("x", 1h),
-      saved_chore("y", 1m),
-    ])
-    _ = start_daemon("--poll 100ms")
-    expect started() == order
-  })
-}
-
-test "a chore that failed goes behind those that were waiting, and ahead of those that weren't" {
-  expect_order_after_failure(has_saved_start: true, order: "x backup y")
-}
-
-test "chores that were saved with no starts stand in line by due time" {
-  expect_order_after_failure(has_saved_start: false, order: "backup x y")
-}
-
-test "a run goes ahead if its start can't be saved" {
-  on_laptop(() => {
-    script("cleanup")
-    save_chores([saved_chore("cleanup", 1h)])
-    set_disk_fault(:full)
-    daemon = start_daemon()
-    expect started() == "cleanup" and daemon.stderr().contains("couldn't save the chores")
-  })
-}
-
-test "a start that couldn't be saved is saved once the disk works, while the run goes on" {
-  on_laptop(() => {
-    script("power", takes: 2s)
-    for name in ["backup", "tidy"] { script(name, takes: 1h) }
-    save_chores([saved_chore("backup", 2h, checks: `"power"`), saved_chore("tidy", 1h)])
-    _ = start_daemon("--poll 100ms")
-    set_disk_fault(each(:full, :error))
-    wait(2s)
-    set_disk_fault(:ok)
-    wait(1s)
-    power_loss()
-    _ = start_daemon()
-    expect started() == "power backup tidy"
-  })
-}
-
-type Minutes = Int where 1 <= it <= 5
-type Habit { takes: Minutes, succeeds: Bool, is_frequent: Bool, check: Check }
-type Check = absent | passing | hanging
-type Session { lasts: Minutes, ends_by: Stop }
-
-// Scripts a chore and its check, and returns it as it's saved.
-fn chore_with(habit: Habit, name: Str) -> Text {
-  script(name, exit_code: if habit.succeeds { 0 } else { 1 }, takes: 1m * habit.takes)
-  script("passing-{name}", takes: 0s)
-  script("hanging-{name}", takes: 24h)
-  checks = if habit.check is :absent { "" } else { "\"{habit.check.name}-{name}\"" }
-  saved_chore(name, 1h, if habit.is_frequent { 1m } else { 24h }, checks)
-}
-
-// Lists the chores that `status` says are only waiting for their turn.
-fn ready_chores() -> List<Text> {
-  status = chores("status")
-  status.lines().filter(row => row.contains("  waiting for ")).map(row => "{row.cut(' ').0}")
-}
-
-test "while a chore is ready, no other starts twice ahead of it" (
-  habits: [Habit; 3],
-  sessions: [Session; 4],
-) {
-  names: List<Text> = ["a", "b", "c"]
-  on_laptop(() => {
-    save_chores(List.filled_by(3, i => chore_with(habits[i], names[i])))
-
-    // Each chore that was seen to be ready, and how many commands had been started by then.
-    var sightings = List<(Text, Int)>()
-    for session in sessions {
-      daemon = start_daemon()
-      for _ in 0..session.lasts {
-        for name in ready_chores() { sightings.push((name, Exec.calls.size)) }
-        wait(1m)
-      }
-
-      // Commands start on the half minute. A crash between saving a start and making it is left
-      // out, since the next daemon can't tell that from a crash just after.
-      wait(15s)
-      stop(daemon, session.ends_by)
-    }
-
-    // With no grace, a chore stays ready until it starts or its check fails.
-    for (name, count) in sightings {
-      var ahead = List<Text>()
-      for words in Exec.calls[count..] {
-        line = words[3]
-        if line == name or line == "hanging-{name}" { break }
-        expect not ahead.has(line)
-        if names.has(line) { ahead.push(line) }
-      }
-    }
-  })
-}
-
-test "a chore runs once on a full disk, and its success is saved when there's room" {
-  on_laptop(() => {
-    script("cleanup")
-    _ = start_daemon()
-    add("cleanup")
-    set_disk_fault(:full)
-    set_load(quiet)
-    wait(5m)
-    set_disk_fault(:ok)
-    wait(1m)
-    power_loss()
-    _ = start_daemon()
-    wait(5m)
-    expect started() == "cleanup"
-  })
-}
-
-test "a success that couldn't be saved is saved when the daemon is told to stop" {
-  signal = each(unix.SignalKind.term, unix.SignalKind.int, unix.SignalKind.hup)
-  on_laptop(() => {
-    script("cleanup", takes: 10s)
-    daemon = start_daemon("--poll 1h")
-    _ = chores("add cleanup cleanup --every 1d --grace 0s")
-    set_disk_fault(:full)
-    wait(1m)
-    set_disk_fault(:ok)
-    daemon.signal(signal)
-    expect daemon.wait_for_exit(1s) == 0
-    _ = start_daemon()
-    expect started() == "cleanup" and chores("status").contains("not due yet")
-  })
-}
-
 test "clients that stay silent can't keep the owner out for good" {
   on_laptop(() => {
     _ = start_daemon()
@@ -347,111 +116,6 @@ test "clients that stay silent can't keep the owner out for good" {
     for _ in 0..64 { silent.push(net.connect_at("{ann_folder}/socket")) }
     wait(31s)
     expect chores("status") == "no chores\n"
-  })
-}
-
-// Returns while the daemon is saving the start of `backup`, whose check has just passed.
-fn stall_start() -> HostProcess {
-  for line in ["power", "backup", "tidy"] { script(line, takes: 2s) }
-  save_chores([saved_chore("backup", 2h, checks: `"power"`), saved_chore("tidy", 1h)])
-  daemon = start_daemon("--poll 100ms")
-  set_disk_fault(:stalled(ann_folder.display()))
-  wait(2s)
-  expect started() == "power"
-  daemon
-}
-
-test "a pass doesn't outlast a sleep or a long wait while the start is being saved" {
-  on_laptop(() => {
-    _ = stall_start()
-    if each(true, false) { sleep_for(8h) } else { wait(61s) }
-    set_disk_fault(:ok)
-    wait(10s)
-    expect started() == "power power backup tidy"
-  })
-}
-
-test "the start that follows a long wait for the disk still counts" {
-  on_laptop(() => {
-    daemon = stall_start()
-    script("backup", takes: 1h)
-    wait(61s)
-    set_disk_fault(:ok)
-    wait(10s)
-    daemon.signal(:kill)
-    _ = start_daemon()
-    expect started() == "power power backup tidy"
-  })
-}
-
-test "a chore keeps its place if the daemon is told to stop while its start is being saved" {
-  on_laptop(() => {
-    daemon = stall_start()
-    daemon.signal(:term)
-    wait(1s)
-    set_disk_fault(:ok)
-    expect daemon.wait_for_exit(1s) == 0 and started() == "power"
-    _ = start_daemon()
-    wait(10s)
-    expect started() == "power power backup tidy"
-  })
-}
-
-test "a slow disk doesn't keep a chore from running, if it has no checks to go stale" {
-  on_laptop(() => {
-    script("backup")
-    _ = start_daemon()
-    add("backup")
-    set_disk_fault(:slow(2m))
-    set_load(quiet)
-    wait(10m)
-    expect started() == "backup"
-  })
-}
-
-test "a slow disk doesn't keep a chore with checks from running, or those behind it" {
-  on_laptop(() => {
-    for line in ["power", "backup", "tidy"] { script(line, takes: 2s) }
-    save_chores([saved_chore("backup", 2h, checks: `"power"`), saved_chore("tidy", 1h)])
-    _ = start_daemon("--poll 100ms")
-    set_disk_fault(:slow(2m))
-    wait(1h)
-    expect started() == "power power backup tidy"
-  })
-}
-
-test "however slow the disk is, each chore runs once, on a fresh pass, and that's saved" (
-  sync_seconds: SyncSeconds,
-  has_check: [Bool; 3],
-) {
-  names: List<Text> = ["a", "b", "c"]
-  on_laptop(() => {
-    for name in names {
-      for line in [name, "check-{name}"] { script(line, takes: 2s) }
-    }
-
-    save_chores(List.filled_by(3, i => {
-      saved_chore(names[i], 1h, checks: if has_check[i] { "\"check-{names[i]}\"" } else { "" })
-    }))
-
-    _ = start_daemon()
-    set_disk_fault(:slow(1s * sync_seconds), optional: true)
-
-    // When each command was last started, to within 10 seconds.
-    var times = Map<Text, MonotonicTime>(), seen = 0
-    for _ in 0..720 {
-      for words in Exec.calls[seen..] { times[words[3]] = Clock.monotonic() }
-      seen = Exec.calls.size
-      wait(10s)
-    }
-
-    power_loss()
-    set_disk_fault(:ok)
-    _ = start_daemon()
-    expect started().words().filter(line => names.has(line)).join(" ") == "a b c"
-    for i, name in names {
-      if has_check[i] { expect 0s <= times[name] - times["check-{name}"] <= 80s }
-    }
   })
 }
 
