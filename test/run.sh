@@ -7,13 +7,15 @@ mkdir home
 
 fail() { echo "$*"; "$PROGRAM" status; exit 1; }
 
-# wait_for TEST...: waits up to 20 seconds for the test to pass.
+# wait_for TEST...: waits up to 20 seconds for the test to pass. It asks several times in each of
+# the daemon's --poll intervals. Asking once in each would fall into step with a check that's being
+# repeated, and find it running every time.
 wait_for() {
-  for _ in $(seq 200); do
-    if "$@" > /dev/null 2>&1; then return; fi
-    sleep 0.1
+  deadline=$(($(date +%s) + 20))
+  until "$@" > /dev/null 2>&1; do
+    [ "$(date +%s)" -le $deadline ] || fail "still not true: $*"
+    sleep 0.03
   done
-  fail "still not true: $*"
 }
 
 shows() { "$PROGRAM" show "$1" | grep -F -- "$2"; }
