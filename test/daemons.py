@@ -1,66 +1,8 @@
 #!/usr/bin/env python3
 """Hands the state folder from one built daemon to another, with real locks, links and signals."""
 import os
-import subprocess
-import tempfile
-import time
-from concurrent.futures import ThreadPoolExecutor
-from pathlib import Path
 
-
-def wait_for(condition):
-    deadline = time.monotonic() + 20
-    while not condition():
-        assert time.monotonic() < deadline, "it didn't happen in time"
-        time.sleep(0.05)
-
-
-class Laptop:
-    """Its state folder is home/chores, and drive is outside the home folder."""
-
-    def __enter__(self):
-        self.home = Path(tempfile.mkdtemp(dir=".")).resolve() / "home"
-        self.home.mkdir()
-        self.environment = {**os.environ, "HOME": str(self.home), "XDG_STATE_HOME": str(self.home)}
-        self.daemons = []
-        self.shell("mkdir -m 700 chores ../drive")
-        return self
-
-    def __exit__(self, *_):
-        for daemon in self.daemons:
-            daemon.kill()
-            daemon.wait()
-
-    def shell(self, line):
-        subprocess.run(line, shell=True, cwd=self.home, check=True)
-
-    def start(self, *options):
-        command = [os.environ["PROGRAM"], "daemon", *options]
-        self.daemons.append(subprocess.Popen(command, env=self.environment, stderr=subprocess.PIPE, text=True))
-        return self.daemons[-1]
-
-    def chores(self, *words):
-        command = [os.environ["PROGRAM"], *words]
-        return subprocess.run(command, env=self.environment, capture_output=True, text=True).stdout
-
-    def listed(self):
-        wait_for(lambda: self.chores("status"))
-        return [row.split()[0] for row in self.chores("status").splitlines()[1:]]
-
-    def add(self, name, command):
-        wait_for(lambda: self.chores("status"))
-        assert self.chores("add", name, command, "--every", "1d", "--grace", "0s") == f"added {name}\n"
-
-    def log(self):
-        file = self.home / "log"
-        return file.read_text().split() if file.exists() else []
-
-
-def expect_failure(daemon, reason):
-    assert daemon.wait(20) == 1
-    message = daemon.stderr.read()
-    assert reason in message, message
-
+from laptop import TIME_LIMIT, Laptop, run_side_by_side, stop, wait_for
 
 # Each way to lose the folder, and the chores that are left in its place.
 LOSSES = {
@@ -73,56 +15,59 @@ LOSSES = {
 }
 
 
+def listed(laptop):
+    return [row.split()[0] for row in laptop.chores("status").stdout.splitlines()[1:]]
+
+
+def expect_failure(laptop, daemon, reason):
+    assert daemon.wait(TIME_LIMIT) == 1
+    assert reason in laptop.log_of(daemon), laptop.log_of(daemon)
+
+
 def test_loss(loss, is_linked):
     with Laptop() as laptop:
         if is_linked:
-            laptop.shell("rmdir chores; ln -s ../drive chores")
-        first = laptop.start()
+            laptop.shell("mkdir -m 700 ../drive; ln -s ../drive chores")
+        first = laptop.start_daemon()
         laptop.add("old", "echo started >> log; until [ -e go ]; do sleep 0.1; done")
-        wait_for(laptop.log)
+        wait_for(lambda: laptop.read("log"))
         laptop.shell(loss)
-        second = laptop.start()
+        second = laptop.start_daemon()
         laptop.add("backup", "true")
         laptop.shell("touch go")
-        expect_failure(first, "deleted, moved or replaced")
-        second.terminate()
-        assert second.wait(20) == 0
-        laptop.start()
-        assert sorted(laptop.listed()) == ["backup", *LOSSES[loss]]
+        expect_failure(laptop, first, "deleted, moved or replaced")
+        stop(second)
+        laptop.start_daemon()
+        assert sorted(listed(laptop)) == ["backup", *LOSSES[loss]]
 
 
 def test_restart_during_cleanup():
     with Laptop() as laptop:
-        first = laptop.start()
+        first = laptop.start_daemon()
         laptop.add("backup", "trap 'sleep 3; echo cleaned >> log' TERM; echo started >> log; sleep 60 & wait")
-        wait_for(laptop.log)
+        wait_for(lambda: laptop.read("log"))
         first.terminate()
-        laptop.start()
-        wait_for(lambda: len(laptop.log()) == 3)
-        assert laptop.log() == ["started", "cleaned", "started"]
-        assert first.wait(20) == 0 and laptop.listed() == ["backup"]
+        laptop.launch_daemon()
+        wait_for(lambda: len(laptop.read("log").split()) == 3)
+        assert laptop.read("log").split() == ["started", "cleaned", "started"]
+        assert first.wait(TIME_LIMIT) == 0 and listed(laptop) == ["backup"]
 
 
 def test_link_to_nowhere():
     with Laptop() as laptop:
-        first = laptop.start()
+        first = laptop.start_daemon()
         laptop.add("backup", "true")
-        first.terminate()
-        first.wait(20)
-        laptop.shell("mkdir unmounted; mv chores/chores.json unmounted")
+        stop(first)
+        laptop.shell("mkdir -m 700 ../drive; mkdir unmounted; mv chores/chores.json unmounted")
         for target in ["../../drive/chores.json", "../mounted/chores.json"]:
             laptop.shell(f"ln -sf {target} chores/chores.json")
-            expect_failure(laptop.start(), "link that leads nowhere")
+            expect_failure(laptop, laptop.launch_daemon(), "link that leads nowhere")
             assert os.readlink(laptop.home / "chores/chores.json") == target
         laptop.shell("mv unmounted mounted")
-        laptop.start()
-        assert laptop.listed() == ["backup"]
+        laptop.start_daemon()
+        assert listed(laptop) == ["backup"]
 
 
 cases = [(test_restart_during_cleanup,), (test_link_to_nowhere,)]
 cases += [(test_loss, loss, is_linked) for loss in LOSSES for is_linked in [False, True]]
-with ThreadPoolExecutor(4) as pool:
-    results = [(case, pool.submit(*case)) for case in cases]
-for case, result in results:
-    if result.exception():
-        raise AssertionError(case) from result.exception()
+run_side_by_side(cases, at_once=4)

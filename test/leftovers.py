@@ -1,12 +1,8 @@
 #!/usr/bin/env python3
 """A process that a run leaves behind is left alone, whatever it prints and whatever happens next."""
 import itertools
-import os
-import subprocess
-import tempfile
-import time
-from concurrent.futures import ThreadPoolExecutor
-from pathlib import Path
+
+from laptop import Laptop, run_side_by_side, stop, wait_for
 
 # A megabyte is more than a pipe holds, so someone has to be reading.
 PRINTS = ["true", "echo hello", "echo hello >&2", "head -c 1000000 /dev/zero"]
@@ -14,50 +10,27 @@ EXIT_CODES = [0, 3]
 SEQUELS = ["nothing", "another run is stopped", "the daemon stops", "the daemon is killed"]
 
 
-def becomes_true(condition):
-    deadline = time.monotonic() + 20
-    while not condition():
-        if time.monotonic() > deadline:
-            return False
-        time.sleep(0.05)
-    return True
+def test_leftover_finishes(prints, exit_code, sequel):
+    with Laptop() as laptop:
+        daemon = laptop.start_daemon()
+        leftover = f"until [ -e go ]; do sleep 0.1; done; {prints} && touch done"
+        try:
+            laptop.add("a", f"({leftover}) & echo bye; exit {exit_code}")
+            state = "not due yet" if exit_code == 0 else "ago): bye\n"
+            wait_for(lambda: state in laptop.chores("status").stdout)
+            if sequel == "another run is stopped":
+                laptop.add("b", "touch started; sleep 60")
+                wait_for(lambda: laptop.has("started"))
+                assert laptop.chores("remove", "b").stdout == "removed b\n"
+            elif sequel == "the daemon stops":
+                stop(daemon)
+            elif sequel == "the daemon is killed":
+                daemon.kill()
+                daemon.wait()
+        finally:
+            laptop.shell("touch go")  # Nothing else would end the leftover, if the test had failed.
+        wait_for(lambda: laptop.has("done"))
 
 
-def is_left_alone(case):
-    prints, exit_code, sequel = case
-    home = Path(tempfile.mkdtemp(dir=".")).resolve()
-    environment = {**os.environ, "HOME": str(home), "XDG_STATE_HOME": str(home)}
-
-    def chores(*words):
-        command = [os.environ["PROGRAM"], *words]
-        return subprocess.run(command, env=environment, capture_output=True, text=True).stdout
-
-    def add(name, command):
-        assert chores("add", name, command, "--every", "1d", "--grace", "0s") == f"added {name}\n"
-
-    daemon = subprocess.Popen([os.environ["PROGRAM"], "daemon"], env=environment, stderr=subprocess.DEVNULL)
-    try:
-        assert becomes_true(lambda: chores("status"))
-        add("a", f"(until [ -e go ]; do sleep 0.1; done; {prints} && touch done) & echo bye; exit {exit_code}")
-        state = "not due yet" if exit_code == 0 else "ago): bye\n"
-        assert becomes_true(lambda: state in chores("status")), chores("status")
-        if sequel == "another run is stopped":
-            add("b", "touch started; sleep 60")
-            assert becomes_true((home / "started").exists)
-            assert chores("remove", "b") == "removed b\n"
-        elif sequel != "nothing":
-            daemon.terminate() if sequel == "the daemon stops" else daemon.kill()
-            daemon.wait()
-
-        (home / "go").touch()
-        return becomes_true((home / "done").exists)
-    finally:
-        (home / "go").touch()
-        daemon.terminate()
-        daemon.wait()
-
-
-cases = list(itertools.product(PRINTS, EXIT_CODES, SEQUELS))
-with ThreadPoolExecutor(8) as pool:
-    harmed = [case for case, is_fine in zip(cases, pool.map(is_left_alone, cases)) if not is_fine]
-assert not harmed, f"{len(harmed)} of {len(cases)} couldn't finish: {harmed}"
+cases = itertools.product([test_leftover_finishes], PRINTS, EXIT_CODES, SEQUELS)
+run_side_by_side(list(cases), at_once=8)
