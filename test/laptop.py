@@ -79,10 +79,15 @@ class Laptop:
         client.settimeout(60)
         return client
 
-    def ask(self, **request):
+    def send(self, *pieces):
         with self.connect() as client:
-            client.sendall(json.dumps(request).encode() + b"\n")
+            for piece in pieces:
+                client.sendall(piece)
+            client.shutdown(socket.SHUT_WR)
             return json.loads(client.makefile("rb").readline())
+
+    def ask(self, **request):
+        return self.send(json.dumps(request).encode() + b"\n")
 
     def shell(self, line):
         subprocess.run(line, shell=True, cwd=self.home, check=True)
