@@ -120,3 +120,15 @@ test "show prints a chore's settings, and the output of a run that failed" {
     expect_refusal("show other", "there's no chore named other")
   })
 }
+
+test "a state has the last line of output that isn't blank, and show has every line" {
+  on_laptop(() => {
+    script("a", exit_code: 4, takes: 0s, prints: "one\ttwo\nno disk\n\n")
+    _ = start_daemon("--poll 100ms --settle 0s")
+    _ = chores("add a a --every 1d --grace 0s")
+    wait(1s)
+    expect chores("status").ends_with("ago): no disk\n")
+    rows = chores("show a").lines().filter(row => row.starts_with("output")).join("|")
+    expect rows == "output      one two|output      no disk|output"
+  })
+}

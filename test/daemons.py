@@ -1,5 +1,5 @@
 #!/usr/bin/env python3
-"""Hands the state folder from one built daemon to another, with real locks, links and signals."""
+"""Tries the state folder, and how one daemon hands it to another, with real locks, links and signals."""
 import os
 
 from laptop import TIME_LIMIT, Laptop, run_side_by_side, stop, wait_for
@@ -53,6 +53,34 @@ def test_restart_during_cleanup():
         assert first.wait(TIME_LIMIT) == 0 and listed(laptop) == ["backup"]
 
 
+def test_lock_put_back():
+    with Laptop() as laptop:
+        daemon = laptop.start_daemon("--poll", "100ms", "--settle", "0s")
+        laptop.add("a", "trap 'touch stopping; sleep 3; touch cleaned' TERM; touch started; sleep 60 & wait")
+        wait_for(lambda: laptop.has("started"))
+        saved = laptop.read("chores/chores.json")
+        laptop.shell("mv chores/lock aside; sleep 1")
+        wait_for(lambda: laptop.has("stopping"))
+        laptop.shell("mv aside chores/lock")
+        expect_failure(laptop, daemon, "deleted, moved or replaced")
+        assert laptop.has("cleaned") and laptop.read("chores/chores.json") == saved
+
+
+def test_folder_elsewhere():
+    with Laptop() as laptop:
+        laptop.environment["XDG_STATE_HOME"] = str(laptop.home / "else")
+        laptop.start_daemon("--poll", "100ms", "--settle", "0s")
+        laptop.add("a", "pwd > where")
+        wait_for(lambda: "not due yet" in laptop.chores("status").stdout)
+        assert laptop.read("where") == f"{laptop.home}\n"
+        assert sorted(os.listdir(laptop.home / "else/chores")) == ["chores.json", "lock", "socket"]
+        assert all(path.is_dir() for path in laptop.home.glob(".local/state/**/*"))
+
+        del laptop.environment["XDG_STATE_HOME"]
+        result = laptop.chores("status")
+        assert result.returncode == 1 and "no answer from the daemon" in result.stderr
+
+
 def test_link_to_nowhere():
     with Laptop() as laptop:
         first = laptop.start_daemon()
@@ -68,6 +96,6 @@ def test_link_to_nowhere():
         assert listed(laptop) == ["backup"]
 
 
-cases = [(test_restart_during_cleanup,), (test_link_to_nowhere,)]
+cases = [(test_restart_during_cleanup,), (test_lock_put_back,), (test_folder_elsewhere,), (test_link_to_nowhere,)]
 cases += [(test_loss, loss, is_linked) for loss in LOSSES for is_linked in [False, True]]
 run_side_by_side(cases, at_once=4)

@@ -93,6 +93,20 @@ test "one alert names a chore that hangs and one that's behind it, once patience
   })
 }
 
+test "a replacement that leaves a chore late doesn't begin its patience again" {
+  on_laptop(() => {
+    script("sync", takes: 60s)
+    script_alert()
+    save_chores([saved_chore("sync", 1h), saved_chore("tidy", 30m, late_after: 1m)])
+    _ = start_daemon("{alerting} --patience 4s")
+    wait(2s)
+    expect alerts_sent() == []
+    _ = chores("replace tidy tidy --every 1d --grace 0s --late-after 2m")
+    wait(2s)
+    expect alerts_sent() == ["tidy is 30m 5s overdue: waiting for sync to finish\n"]
+  })
+}
+
 test "a run that was cut short gets an alert at the next start, which its success wipes" {
   how = each(Stop.all)
   alert_takes = each(0s, 5s)

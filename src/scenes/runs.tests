@@ -1,9 +1,11 @@
-// Runs that end early: timeouts, removals and shutdowns.
+// What can end a run early: timeouts, removals and shutdowns.
 import exec
 import unix
 import server/scenarios { DiskFault, run_command, set_disk_fault, wait }
 import ../main { on_laptop }
-import ./laptop { add, chores, script, script_stubborn, start_daemon, started }
+import ./laptop {
+  add, chores, expect_refusal, expect_state, script, script_stubborn, shown, start_daemon, started,
+}
 import ./saved_chores { save_chores, saved_chore }
 
 with scenarios
@@ -32,6 +34,36 @@ test "a run that hangs is stopped at its timeout, and counts as failed" {
     expect started() == "hang"
     wait(2m)
     expect started() == "hang next" and chores("status").contains("its last run ran out of time")
+  })
+}
+
+test "a running chore can't be replaced, and its run carries on" {
+  on_laptop(() => {
+    script("sleep 5", takes: 5s)
+    _ = start_daemon("--poll 100ms --settle 0s")
+    _ = chores("add backup 'sleep 5' --every 1d --grace 0s")
+    expect_refusal(
+      "replace backup true --every 1d --grace 0s",
+      "backup is running; wait for it to finish, or remove it",
+    )
+    expect shown("backup", "command") == "sleep 5"
+    expect_state("backup", "running for ")
+    wait(6s)
+    expect shown("backup", "state") == "not due yet" and Exec.signals == []
+  })
+}
+
+test "a chore says that it's waiting for a removed chore's run to stop" {
+  on_laptop(() => {
+    script_stubborn("stuck", takes: 60s)
+    script("next", takes: 0s)
+    save_chores([saved_chore("stuck", 2h), saved_chore("next", 1h)])
+    _ = start_daemon("--poll 100ms --settle 0s")
+    _ = chores("remove stuck")
+    wait(1s)
+    expect shown("next", "state") == "waiting for a canceled command to stop"
+    wait(11s)
+    expect shown("next", "state") == "not due yet"
   })
 }
 

@@ -8,8 +8,12 @@ with scenarios
 // Leaves these chores for the next daemon to find, on a quiet machine.
 pub fn save_chores(entries: [Text]) {
   start_daemon().signal(:kill)  // This makes the private folder.
-  write_file(saved_file.display(), "\{ \"chores\": \{ {entries.join(", ")} } }")
+  write_chores(entries)
   set_load(quiet)
+}
+
+pub fn write_chores(entries: [Text]) {
+  write_file(saved_file.display(), "\{ \"chores\": \{ {entries.join(", ")} } }")
 }
 
 // Returns a chore that has never succeeded, as chores.json holds it. Its command is
@@ -21,12 +25,14 @@ pub fn saved_chore(
   checks: Str = "",
   more: Str = "",
   grace: Duration = 0s,
+  late_after: Duration? = none,
 ) -> Text {
+  allowance = late_after.map(limit => "\"late_after\": {limit.seconds()},") else ""
   """
     "{name}": \{
       "definition": \{
         "command": "{name}", "period": {period.seconds()}, "grace": {grace.seconds()},
-        "checks": [{checks}]
+        {allowance} "checks": [{checks}]
       },
       {more}
       "added": "{ago(overdue)}"

@@ -3,8 +3,8 @@ import file_details
 import io
 import server/scenarios { read_file, run_command, start_command, wait, write_file }
 import ../main { on_laptop }
-import ./laptop { add, ann_folder, chores, listed, saved_file, start_daemon }
-import ./saved_chores { save_chores, succeeded }
+import ./laptop { add, ann_folder, chores, listed, saved_file, script, start_daemon, stop }
+import ./saved_chores { save_chores, saved_chore, succeeded, write_chores }
 
 with scenarios
 
@@ -16,6 +16,43 @@ test "a damaged file stops the daemon, and is left as it is" {
     result = run_command("daemon")
     expect result.exit_code == 1 and result.stderr.contains(`chores.json" is damaged`)
     expect read_file(saved_file.display()) == contents
+  })
+}
+
+test "a file that's restored while the daemon is running is ignored, and then overwritten" {
+  on_laptop(() => {
+    for name in ["a", "b"] { script(name, takes: 0s) }
+    daemon = start_daemon("--poll 100ms --settle 0s")
+    _ = chores("add a a --every 1d --grace 0s")
+    wait(1s)
+    write_chores([saved_chore("restored", 1h)])
+    wait(1s)
+    expect listed() == "a"
+
+    _ = chores("add b b --every 1d --grace 0s")
+    wait(1s)
+    stop(daemon, :shutdown)
+    _ = start_daemon("--poll 100ms --settle 0s")
+    expect listed() == "a b"
+  })
+}
+
+test "a daemon whose socket is deleted goes on running chores, but can't be reached" {
+  on_laptop(() => {
+    script("tick", takes: 0s)
+    save_chores([saved_chore("tick", 0s, period: 1s)])
+    daemon = start_daemon("--poll 100ms --settle 0s")
+    io.remove("{ann_folder}/socket")
+    runs_so_far = Exec.calls.size
+    wait(3s)
+    expect Exec.calls.size >= runs_so_far + 2
+    result = run_command("status")
+    expect result.exit_code == 1 and result.stderr.contains("no answer from the daemon")
+
+    daemon.signal(:term)
+    expect daemon.wait_for_exit(1s) == 0
+    _ = start_daemon()
+    expect listed() == "tick"
   })
 }
 
