@@ -364,7 +364,7 @@ fn Daemon.alert_if_owed(edit self) {
   now = Clock.monotonic()
 
   // A check that's under way may be about to give the alert another chore to name.
-  is_checking = @schedule.activity is :checking(_, _) | :between_checks(_)
+  is_checking = @schedule.activity.is_in_checks()
   if is_checking and now < @next_look { return }
   @next_look = now + @options.poll
   if is_checking and @is_delivery_slow { return }
@@ -479,7 +479,7 @@ fn Daemon.observe(edit self) -> Conditions {
     @awake_since = reading.steady
   }
 
-  is_checking = @schedule.activity is :checking(_, _) | :between_checks(_)
+  is_checking = @schedule.activity.is_in_checks()
   if is_checking and reading.steady - @last_reading.steady > max_gap_in_checks { @schedule.wake() }
   if @schedule.rewind(reading.wall) { @needs_save = true }
   if @options.alerts is not none {
@@ -567,8 +567,7 @@ fn Daemon.answer(edit self, request: Request) -> Reply {
 // A run is stopped even if its chore has to be kept, since it may be what's filling the disk.
 fn Daemon.remove(edit self, name: Name) -> Reply {
   reply = @change("removed", name, (edit schedule) => schedule.remove(name))
-  is_still_running = @schedule.activity is :running(active, _, _) and active == name
-  if not is_still_running { return reply }
+  if not @schedule.activity.is_running(name) { return reply }
   @shell.stop()
   protocol.refused("{reply.text}; its run is being stopped all the same")
 }

@@ -156,7 +156,7 @@ pub fn refusal(reason: Refusal, name: Str) -> Text {
   match reason {
     :name_taken => "there's already a chore named {name}; use `replace` to change it"
     :no_such_chore => "there's no chore named {name}"
-    :is_running => "{name} is running; wait for it to finish, or remove it"
-    :already_running => "{name} is already running"
+    :replace_while_running => "{name} is running; wait for it to finish, or remove it"
+    :ask_while_running => "{name} is already running"
   }
 }

@@ -33,6 +33,13 @@ pub type Activity =
   | running(name: Name, since: Moment, was_asked: Bool)
   | stopping  // The command is no longer wanted, and its outcome won't count.
 
+// Whether this chore's own command is running. Its checks don't count.
+pub fn Activity.is_running(self, name: Name) -> Bool {
+  self is :running(active, _, _) and active == name
+}
+
+pub fn Activity.is_in_checks(self) -> Bool { self is :checking(_, _) | :between_checks(_) }
+
 // Whether a command has been launched, and hasn't been reported to `finish` yet.
 pub table has_command(activity: Activity) -> Bool {
   :idle or :between_checks(_)                       => false
@@ -148,7 +155,7 @@ pub fn Schedule.record_restart(edit self) {
   for _, edit chore in @chores { chore.record_restart() }
 }
 
-pub type Refusal = name_taken | no_such_chore | is_running | already_running
+pub type Refusal = name_taken | no_such_chore | replace_while_running | ask_while_running
 
 pub fn Schedule.add(edit self, name: Name, take definition: Definition, now: Moment) {
   claim fails == (old @chores).has(name)
@@ -194,7 +201,7 @@ pub fn Schedule.replace(edit self, name: Name, take definition: Definition) {
   }
 
   // The old command's success would be taken for the new one's.
-  if @activity is :running(active, _, _) and active == name { fail Refusal.is_running }
+  if @activity.is_running(name) { fail Refusal.replace_while_running }
   if not @chores.has(name) { fail Refusal.no_such_chore }
   @abandon(name)
   @chores[name].redefine(definition)
@@ -240,7 +247,7 @@ pub fn Schedule.ask(edit self, name: Name) {
   }
 
   if not @chores.has(name) { fail Refusal.no_such_chore }
-  if @activity is :running(active, _, _) and active == name { fail Refusal.already_running }
+  if @activity.is_running(name) { fail Refusal.ask_while_running }
   if @asked.has(name) { return }
   @asked[name] = @request_count
   @request_count += 1
@@ -624,8 +631,8 @@ pub fn Schedule.begin_round(edit self) {
   // Whatever its checks said before, a chore that's out of grace and rested is ready again.
   claim every name, chore in @chores {
     every conditions: Conditions {
-      is_late = chore.overdue(conditions.now) >= chore.definition.grace
-      if @activity is :idle and is_late and chore.rest_left(conditions.now) is none {
+      is_out_of_grace = chore.overdue(conditions.now) >= chore.definition.grace
+      if @activity is :idle and is_out_of_grace and chore.rest_left(conditions.now) is none {
         @obstacle(name, chore, conditions) is none
       }
     }

@@ -198,7 +198,7 @@ test "a replaced chore keeps its age, and needn't rest after the old command's f
   schedule.replace("a", daily("mended"))
   expect schedule.chores["a"].overdue(at(1h)) == 1h
   expect schedule.advance(quiet(1h)) == :run("a", daily("mended"))
-  expect schedule.replace("a", daily("again")) fails :is_running
+  expect schedule.replace("a", daily("again")) fails :replace_while_running
 }
 
 test "a chore that's replaced during its checks starts them over" {
@@ -363,7 +363,7 @@ test "chores that are asked for go ahead of the line, in the order of their firs
 test "an unknown chore or a running one can't be asked for" {
   var schedule = schedule_of([("a", due_at(0s))])
   _ = schedule.advance(quiet(0s))
-  expect schedule.ask("a") fails :already_running
+  expect schedule.ask("a") fails :ask_while_running
   expect schedule.ask("b") fails :no_such_chore
   expect schedule.asked.is_empty()
 }
@@ -482,7 +482,7 @@ test "however chores are asked for, none starts twice ahead of a ready one" (tur
 
     for request in turn.requests {
       name = names[request else continue]
-      schedule.ask(name) catch :already_running { continue }
+      schedule.ask(name) catch :ask_while_running { continue }
       asked.add(name)
     }
 
