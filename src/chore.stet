@@ -264,7 +264,7 @@ pub spec fn is_after_run(was: Chore, chore: Chore, outcome: Outcome, was_asked: 
     }
 }
 
-pub fn Chore.record_run(edit self, take outcome: Outcome, was_asked: Bool = false) {
+pub fn Chore.record_run(edit self, take outcome: Outcome, was_asked: Bool) {
   claim is_after_run(old self, self, outcome, was_asked)
 
   // However a run that was asked for ends, there's no time at which the chore has more rest left.

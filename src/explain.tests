@@ -7,8 +7,11 @@ expect roughly(24h * 400 + 23h + 59m) == "400d 23h"
 
 test "each chore that's waiting has its reason" {
   var fresh = Chore.new(daily("true"), at(0s)), broken = Chore.new(daily("false"), at(1h))
-  fresh.record_run(ended(9h, :exited(0)))
-  broken.record_run(Outcome { at: at(10h), ending: :exited(3), output: "copying\ndisk full\n" })
+  fresh.record_run(ended(9h, :exited(0)), was_asked: false)
+  broken.record_run(
+    Outcome { at: at(10h), ending: :exited(3), output: "copying\ndisk full\n" },
+    was_asked: false,
+  )
   var schedule = Schedule.new(Map.of_pairs([
     ("fresh", fresh),
     ("patient", Chore.new(daily("true"), at(8h))),
@@ -40,14 +43,20 @@ test "each chore that's waiting has its reason" {
 
 test "a command's output can't control the terminal" {
   var broken = Chore.new(daily("false"), at(0s))
-  broken.record_run(Outcome { at: at(0s), ending: :killed(9), output: "\u{1b}[2Jgone" })
+  broken.record_run(
+    Outcome { at: at(0s), ending: :killed(9), output: "\u{1b}[2Jgone" },
+    was_asked: false,
+  )
   schedule = Schedule.new(Map.of_pairs([("broken", broken)]))
   expect status(schedule, Conditions { now: at(0s), load: :low }).ends_with(": \u{fffd}[2Jgone\n")
 }
 
 test "each late chore has one line, the most overdue first" {
   var broken = Chore.new(daily("false"), at(1h))
-  broken.record_run(Outcome { at: at(80h), ending: :exited(1), output: "\u{1b}[2J\rgone" })
+  broken.record_run(
+    Outcome { at: at(80h), ending: :exited(1), output: "\u{1b}[2J\rgone" },
+    was_asked: false,
+  )
   schedule = Schedule.new(Map.of_pairs([
     ("broken", broken),
     ("recent", Chore.new(daily("true"), at(51h))),
@@ -63,7 +72,7 @@ test "each late chore has one line, the most overdue first" {
 
 test "a chore's last delivery is shown below its state" {
   var broken = Chore.new(daily("false"), at(0s))
-  broken.record_run(ended(0s, :exited(1)))
+  broken.record_run(ended(0s, :exited(1)), was_asked: false)
   broken.record_alert(at(40h))
   schedule = Schedule.new(Map.of_pairs([("broken", broken)]))
   shown = details(schedule, "broken", Conditions { now: at(43h), load: :low }) else ""

@@ -38,7 +38,7 @@ test "a chore that's waiting for low load doesn't hold up one that's past its gr
 
 test "a chore that has just failed lets the others go first" {
   var broken = due_at(0s)
-  broken.record_run(ended(2h, :exited(1)))
+  broken.record_run(ended(2h, :exited(1)), was_asked: false)
   schedule = schedule_of([("broken", broken), ("other", due_at(1h))])
   expect schedule.next(quiet(2h)) == "other"
   expect schedule.next(quiet(2h + 5m)) == "broken"
@@ -65,7 +65,7 @@ test "a chore that has started goes behind those that were waiting, even in a ti
 
 test "a start from before a chore fell due doesn't lose it a tie" {
   var regular = cut_short(0s, 0s)
-  regular.record_run(ended(1h, :exited(0)))
+  regular.record_run(ended(1h, :exited(0)), was_asked: false)
   expect schedule_of([("regular", regular), ("new", due_at(25h))]).next(quiet(25h)) == "regular"
 }
 
@@ -339,7 +339,7 @@ test "a delivery that's dated in the future is pulled back" {
 // Returns a daily chore whose last run ended this way at this time.
 fn after_run(offset: Duration, ending: Ending) -> Chore {
   var chore = due_at(-1000h)
-  chore.record_run(ended(offset, ending))
+  chore.record_run(ended(offset, ending), was_asked: false)
   chore
 }
 
