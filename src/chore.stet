@@ -73,7 +73,8 @@ pub type Chore {
   pub readonly runs_cut_short: Size = 0,
   // When an alert that named it was last delivered, if one has been since the last success.
   pub readonly last_alert: Moment? = none,
-  // When another chore first started ahead of it, if it has been ready at every start since.
+  // When another chore first started ahead of it, if it has been ready at every start since. This
+  // does for requests what `place` does for the line, as schedule/turns.stet explains.
   pub readonly passed_over: Moment? = none,
 }
 
@@ -119,6 +120,7 @@ pub data Place { at: Moment, has_started: Bool }
 pub Place is Ordered
 
 // A chore that has had its turn goes behind those that were already waiting, however its run ended.
+// A request skips this line, and is held back by `passed_over` instead.
 pub fn Chore.place(self) -> Place {
   spec fell_due = @last_success.map(at => at + @definition.period) else @added
   claim result.at == max(fell_due, @last_start else fell_due)
