@@ -14,7 +14,7 @@ const max_request_bytes = 1 << 20
 const max_clients = 64
 
 // How long each end waits for the other.
-const patience = 30s
+const peer_timeout = 30s
 
 // A chore runs with its owner's rights, so nobody else may be at the other end.
 fn is_own_user(connection: net.Conn) -> Bool {
@@ -26,8 +26,8 @@ fn is_own_user(connection: net.Conn) -> Bool {
   Sockets.peer_credentials(connection) is :known(peer) and peer.user == Process.user()
 }
 
-pub fn ask(socket: Path, request: Request) -> Reply {
-  tasks.limit_waits(patience, () => {
+pub fn send_request(socket: Path, request: Request) -> Reply {
+  tasks.limit_waits(peer_timeout, () => {
     connection = net.connect_at(socket)
     if not is_own_user(connection) { fail error.other("the socket belongs to another user") }
     connection.add("{json.encode(request)}\n")
@@ -39,7 +39,7 @@ pub fn ask(socket: Path, request: Request) -> Reply {
 
 // Makes the daemon take a turn of its loop, by connecting and hanging up. It's no matter if that
 // fails, as it does once the daemon has gone.
-pub fn wake(socket: Path) {
+pub fn nudge(socket: Path) {
   _ = tasks.limit_waits(100ms, () => net.connect_at(socket)) catch _ {}
 }
 
@@ -57,8 +57,8 @@ pub fn Server.listen(socket: Path) -> Server {
   limits = conns.Limits {
     max_unsent_bytes: 0,  // A client is only sent one reply, and that may exceed this.
     max_connections: max_clients,
-    idle_timeout: patience,
-    write_timeout: patience,
+    idle_timeout: peer_timeout,
+    write_timeout: peer_timeout,
   }
 
   Server { listener: net.listen_at(socket), clients: Conns<Int>.new(limits) }

@@ -286,11 +286,11 @@ fn serve(folder: Path, options: DaemonOptions) -> u8 {
     fail Occupied { reason: "the daemon is already running" }
   }
 
-  // A daemon whose lock was deleted still has the socket, and only notices when it next wakes.
+  // A daemon whose lock was deleted still has the socket, and only notices at its next turn.
   socket: Path = "{folder}/socket"
   var server = control.Server.listen(socket) catch e {
     if e.source is not :system or e.code != "in_use" { fail e }
-    control.wake(socket)
+    control.nudge(socket)
     fail Occupied { reason: "{e}" }
   }
 
@@ -331,7 +331,7 @@ fn serve_until_signal(folder: Path, options: DaemonOptions) -> u8 {
 }
 
 fn send(folder: Path, request: Request) -> u8 {
-  reply = control.ask("{folder}/socket", request) catch e {
+  reply = control.send_request("{folder}/socket", request) catch e {
     return report_error("no answer from the daemon; is `chores daemon` running? ({e})")
   }
 
