@@ -27,6 +27,56 @@ const alert_stop_grace = 1s
 
 const only_child = 0
 
+fn start_line(line: Str, options: exec.Start) -> exec.StartResult {
+  exec.start(exec.any_program("/bin/sh", ["-c", "--", line]), options)
+}
+
+// The shell and the notifier each track one process at a time.
+fn track(
+  edit children: Children<Int>,
+  take started: exec.StartResult,
+  timeout: Duration,
+  grace: Duration,
+) {
+  if not children.add(only_child, started, timeout, exec.StopOptions { grace }) {
+    panic("the last process is still running")
+  }
+}
+
+// Returns how the tracked process ended, once it has.
+fn take_ending(edit children: Children<Int>) -> Ending? {
+  event = try children.next()
+  :exited(_, run) = event else panic("the only stream is an alert's input, which is sent at once")
+  ending(run.status)
+}
+
+fn ending(status: exec.ExitStatus) -> Ending {
+  claim (result == :exited(0)) == (status is :exited(0))
+
+  match status {
+    :exited(code) => :exited(code)
+    :killed(signal) => :killed(signal)
+    :timed_out => :timed_out
+    :canceled | :needs_terminal => :stopped
+    :not_runnable => :not_started("/bin/sh isn't a program")
+    :failed(reason) => :not_started("{reason}")
+    :too_large => panic("there's no limit on a command's output")
+  }
+}
+
+// For the claims: there's an outcome just if the process has ended, and it's a success just if that
+// exited with 0, and wasn't stopped or out of time.
+spec fn is_as_reported(taken: Outcome?) -> Bool {
+  if taken is some(outcome) {
+    last Children<Int>.next returned some(:exited(_, run))
+      and (outcome.ending == :exited(0)) == (run.status is :exited(0))
+      and last Clock.now returned now
+      and outcome.at == now
+  } else {
+    Children<Int>.next never returned some(:exited(_, _)) and last Children<Int>.next returned none
+  }
+}
+
 // What a command has printed. The pipe is none once nothing can write to it.
 type Output { pipe: net.Conn? = none, tail: streams.Tail = streams.Tail.new(kept_output_bytes) }
 
@@ -87,13 +137,12 @@ fn Shell.spawn(edit self, line: Str, group: exec.ProcessGroup, timeout: Duration
         group,
       }
 
-      exec.start(exec.any_program("/bin/sh", ["-c", "--", line]), options)
+      start_line(line, options)
     }
     :failed(reason) => :failed(reason)
   }
 
-  stop = exec.StopOptions { grace: stop_grace }
-  if not @children.add(only_child, started, timeout, stop) { panic("a command is already running") }
+  track(edit @children, started, timeout, stop_grace)
   @is_stopping = false
 }
 
@@ -102,34 +151,11 @@ pub fn Shell.wait(edit self) { @output.read_during(() => @children.wait()) }
 
 // Returns how the command ended, once it has.
 pub fn Shell.take_outcome(edit self) -> Outcome? {
-  // It's a success just if the process exited with 0, and wasn't stopped or out of time.
-  claim if result is some(outcome) {
-    last Children<Int>.next returned some(:exited(_, run))
-      and (outcome.ending == :exited(0)) == (run.status is :exited(0))
-      and last Clock.now returned now
-      and outcome.at == now
-  } else {
-    Children<Int>.next never returned some(:exited(_, _)) and last Children<Int>.next returned none
-  }
+  claim is_as_reported(result)
 
-  event = try @children.next()
-  :exited(_, run) = event else panic("the children have no streams of their own")
+  how = try take_ending(edit @children)
   output = @output.finish()
-  Outcome { at: Clock.now(), ending: ending(run.status), output }
-}
-
-fn ending(status: exec.ExitStatus) -> Ending {
-  claim (result == :exited(0)) == (status is :exited(0))
-
-  match status {
-    :exited(code) => :exited(code)
-    :killed(signal) => :killed(signal)
-    :timed_out => :timed_out
-    :canceled | :needs_terminal => :stopped
-    :not_runnable => :not_started("/bin/sh isn't a program")
-    :failed(reason) => :not_started("{reason}")
-    :too_large => panic("there's no limit on a command's output")
-  }
+  Outcome { at: Clock.now(), ending: how, output }
 }
 
 // Begins to stop the command, unless that has begun. Its ending is still reported by
@@ -192,7 +218,7 @@ fn discard_rest(pipe: net.Conn) {
   }
 
   tasks.uncanceled(stop_grace, () => {
-    started = exec.start(exec.any_program("/bin/sh", ["-c", "--", "cat <&3 &"]), options)
+    started = start_line("cat <&3 &", options)
     if not (started is :started(shell) and exec.wait_for_end(shell) is :exited(0)) {
       Log.line("a process that was left running may be killed when it prints")
     }
@@ -221,12 +247,7 @@ pub fn Notifier.start(edit self, line: Str, input: Str) {
     group: :tree_until_exit,
   }
 
-  started = exec.start(exec.any_program("/bin/sh", ["-c", "--", line]), options)
-  stop = exec.StopOptions { grace: alert_stop_grace }
-  if not @children.add(only_child, started, alert_timeout, stop) {
-    panic("an alert is already running")
-  }
-
+  track(edit @children, start_line(line, options), alert_timeout, alert_stop_grace)
   _ = @children.send(only_child, input)  // It's only refused if the alert couldn't start.
   @children.close(only_child)
 
@@ -239,19 +260,10 @@ pub fn Notifier.wait(edit self) { @children.wait() }
 
 // Returns how the alert ended, once it has.
 pub fn Notifier.take_outcome(edit self) -> Outcome? {
-  // It's a success just if the process exited with 0, and wasn't out of time.
-  claim if result is some(outcome) {
-    last Children<Int>.next returned some(:exited(_, run))
-      and (outcome.ending == :exited(0)) == (run.status is :exited(0))
-      and last Clock.now returned now
-      and outcome.at == now
-  } else {
-    last Children<Int>.next returned none
-  }
+  claim is_as_reported(result)
 
-  event = try @children.next()
-  :exited(_, run) = event else panic("an alert has no output, and is sent its input all at once")
-  Outcome { at: Clock.now(), ending: ending(run.status) }
+  how = try take_ending(edit @children)
+  Outcome { at: Clock.now(), ending: how }
 }
 
 // Stops any alert, and waits until it's gone.
