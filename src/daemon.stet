@@ -1,4 +1,6 @@
 // The event loop, which owns the schedule.
+part daemon/alerting
+
 import io
 import system
 import tasks
@@ -44,14 +46,7 @@ type Daemon {
   // The last start took so long to save that its run was called off. The next is saved once its
   // command has begun, or a disk that stays slow would call off every run.
   is_disk_slow: Bool = false,
-  notifier: Notifier,
-  times_late: alerts.TimesLate = Map(),
-  // The daemon looks for chores that are owed an alert by this time, at the latest.
-  next_look: MonotonicTime,
-  no_alert_before: MonotonicTime,
-  // The last delivery took so long to save that any checks had to start over. The next alert lets
-  // them finish first, or one reminder after another could shut a chore out.
-  is_delivery_slow: Bool = false,
+  alerter: Alerter,
 }
   // The next round is never set for more than one interval from now.
   claim every method {
@@ -69,7 +64,7 @@ type Daemon {
 
   // Only `collect_alert`, which alone takes an alert's ending, says how long the next has to wait.
   claim every method {
-    @no_alert_before == old @no_alert_before or Notifier.take_outcome called
+    @alerter.no_alert_before == old @alerter.no_alert_before or Notifier.take_outcome called
   }
 
 // Serves until the task is canceled or the lock is lost, and returns the exit code. A run that's
@@ -86,9 +81,7 @@ pub fn run(edit server: Server, file: Path, take lock: Lock, options: Options) -
     next_round: start.steady,
     last_reading: start,
     awake_since: start.steady,
-    notifier: Notifier.new(options.home),
-    next_look: start.steady + options.poll,
-    no_alert_before: start.steady,
+    alerter: Alerter.new(options, start.steady),
   }
 
   daemon.schedule.record_restart()
@@ -120,18 +113,21 @@ pub fn run(edit server: Server, file: Path, take lock: Lock, options: Options) -
 
 fn Daemon.time_to_wait(self, now: MonotonicTime) -> Duration {
   if @options.alerts is none { return @next_round - now }
-  wake = min(@next_round, @next_look)
-  (if @no_alert_before > now { min(wake, @no_alert_before) } else { wake }) - now
+  min(@next_round, @alerter.next_wake(now)) - now
 }
 
 // Waits until a command or an alert has ended.
 fn Daemon.wait(edit self) {
-  tasks.cancel_when_with(edit @notifier, () => @shell.wait(), (edit lent) => lent.wait())
+  tasks.cancel_when_with(edit @alerter.notifier, () => @shell.wait(), (edit lent) => lent.wait())
 }
 
 // Neither side can be canceled, so both are stopped at once, and this waits for both.
 fn Daemon.shut_down(edit self) {
-  tasks.cancel_when_with(edit @notifier, () => @shell.shut_down(), (edit lent) => lent.shut_down())
+  tasks.cancel_when_with(
+    edit @alerter.notifier,
+    () => @shell.shut_down(),
+    (edit lent) => lent.shut_down(),
+  )
 }
 
 fn Daemon.work(edit self) {
@@ -314,101 +310,6 @@ fn Daemon.finish(edit self, outcome: Outcome) {
   }
 }
 
-fn Daemon.alert_if_owed(edit self) {
-  // Who is owed an alert is judged afresh, by the owner's options, and only after settling.
-  claim every alerts.owed(schedule, times_late, policy, now) returned _ {
-    @options.alerts == policy
-      and identical(schedule.chores, @schedule.chores)
-      and identical(schedule.failed_checks, @schedule.failed_checks)
-      and identical(times_late, @times_late)
-      and now == @last_reading.wall
-      and @last_reading.steady - @awake_since >= @options.settle
-  }
-
-  claim before alerts.owed(now: now) {
-    last Daemon.observe returned observed and now == observed.now
-  }
-
-  // If anyone is, an alert begins, and just those chores can be silenced by it.
-  claim after alerts.owed returned names {
-    names.is_empty() or (Notifier.start called and identical(@schedule.in_alert, names))
-  }
-
-  claim Notifier.start called or identical(@schedule.in_alert, old @schedule.in_alert)
-
-  // None begins beside another, or too soon after one that failed.
-  claim before Notifier.start {
-    last Notifier.is_busy returned false
-      and any Clock.monotonic() returned now { now >= old @no_alert_before }
-  }
-
-  // Nothing else puts an alert off, but a shutdown or the checks that are under way.
-  claim alerts.owed called
-    or @options.alerts is none
-    or Notifier.is_busy returned true
-    or Daemon.must_stop returned true
-    or (Daemon.observe called and @last_reading.steady - @awake_since < @options.settle)
-    or any Clock.monotonic() returned now {
-      now < @no_alert_before
-        or (@schedule.activity is :checking(_, _) | :between_checks(_)
-          and (now < old @next_look or @is_delivery_slow))
-    }
-
-  // No chore changes, except that reading the clock pulls back any dates that are in the future.
-  claim identical(@schedule.chores, old @schedule.chores)
-    or every name, was in old @schedule.chores {
-      @schedule.chores.get(name) is some(chore) and is_rewound(was, chore, @last_reading.wall)
-    }
-
-  policy = @options.alerts else return
-  now = Clock.monotonic()
-
-  // A check that's under way may be about to give the alert another chore to name.
-  is_checking = @schedule.activity.is_in_checks()
-  if is_checking and now < @next_look { return }
-  @next_look = now + @options.poll
-  if is_checking and @is_delivery_slow { return }
-  if @notifier.is_busy() or now < @no_alert_before or @must_stop() { return }
-  conditions = @observe()
-  if not @has_settled() { return }
-  names = alerts.owed(@schedule, @times_late, policy, conditions.now)
-  if names.is_empty() { return }
-  @notifier.start(policy.command, explain.late_lines(@schedule, names, conditions))
-  @schedule.begin_alert(names)
-}
-
-fn Daemon.collect_alert(edit self) {
-  // A delivery is recorded and then saved. Any other ending puts the next alert off by an interval.
-  claim after Notifier.take_outcome returned some(outcome) {
-    Schedule.finish_alert(_, outcome) called
-      and if outcome.ending == :exited(0) {
-        @no_alert_before == old @no_alert_before
-          and (store.save failed _
-            or (last store.save(_, saved, _) returned _ and identical(saved, @schedule.chores)))
-      } else {
-        last Clock.monotonic returned now and @no_alert_before == now + @options.poll
-      }
-  }
-
-  // However the alert ended, no chore's age or place changes, and whatever is under way goes on.
-  claim every name, was in old @schedule.chores {
-    @schedule.chores.get(name) is some(chore)
-      and (chore == was or (chore.last_alert is some(at) and is_after_alert(was, chore, at)))
-  }
-
-  claim @schedule.activity == old @schedule.activity
-
-  outcome = @notifier.take_outcome() else return
-  @schedule.finish_alert(outcome)
-  Log.line("the alert {system.unquoted_line(explain.ending(outcome.ending))}")
-  if outcome.is_success() {
-    @save()
-    @is_delivery_slow = Clock.monotonic() - @last_reading.steady > max_gap_in_checks
-  } else {
-    @no_alert_before = Clock.monotonic() + @options.poll
-  }
-}
-
 // If this fails, the daemon carries on from memory and tries again in each round.
 fn Daemon.save(edit self) {
   claim before store.save(file, chores, _) {
@@ -465,11 +366,11 @@ fn Daemon.observe(edit self) -> Conditions {
   // Each stretch of time between two readings is counted toward `--patience`, once.
   claim if @options.alerts is not none {
     last alerts.count_times_late(was, chores, earlier, later) returned times
-      and identical(was, old @times_late)
+      and identical(was, old @alerter.times_late)
       and identical(chores, @schedule.chores)
       and earlier == old @last_reading
       and later == @last_reading
-      and identical(@times_late, times)
+      and identical(@alerter.times_late, times)
   }
 
   reading = clocks.read()
@@ -483,7 +384,8 @@ fn Daemon.observe(edit self) -> Conditions {
   if is_checking and reading.steady - @last_reading.steady > max_gap_in_checks { @schedule.wake() }
   if @schedule.rewind(reading.wall) { @needs_save = true }
   if @options.alerts is not none {
-    @times_late = alerts.count_times_late(@times_late, @schedule.chores, @last_reading, reading)
+    @alerter.times_late =
+      alerts.count_times_late(@alerter.times_late, @schedule.chores, @last_reading, reading)
   }
 
   @last_reading = reading
