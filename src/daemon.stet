@@ -19,7 +19,7 @@ import ./store
 const load_file: Path = "/proc/loadavg"
 
 // No check lasts this long, even one that has to be killed. So a longer gap during a chore's checks
-// means that the daemon itself was paused, as by Ctrl-Z, which stops neither clock.
+// means that the daemon itself was held up, by a slow disk or by Ctrl-Z, which stop neither clock.
 const max_gap_in_checks = 1m
 
 pub data Options {
@@ -43,9 +43,9 @@ type Daemon {
   needs_save: Bool = false,
   // A round that falls due in the middle of an attempt begins once that's over.
   is_round_due: Bool = false,
-  // The last start took so long to save that its run was called off. The next is saved once its
-  // command has begun, or a disk that stays slow would call off every run.
-  is_disk_slow: Bool = false,
+  // The next run's start is saved after its command begins. That's set when a start takes so long
+  // to save that its run is called off, or a disk that stays slow would call off every run.
+  saves_start_afterward: Bool = false,
   alerter: Alerter,
 }
   // The next round is never set for more than one interval from now.
@@ -57,9 +57,10 @@ type Daemon {
   // A lock that's lost stays lost.
   claim every method { @lock.is_lost or not old @lock.is_lost }
 
-  // Only `follow_schedule`, which alone advances the schedule, decides when a start is saved.
-  claim every method {
-    @is_disk_slow == old @is_disk_slow or Schedule.advance called
+  // Only `follow_schedule`, which alone advances the schedule, decides when a start is saved. These
+  // two are its helpers, and no other method can use them to change that.
+  claim every method except [save_then_run, run_then_save] {
+    @saves_start_afterward == old @saves_start_afterward or Schedule.advance called
   }
 
   // Only `collect_alert`, which alone takes an alert's ending, says how long the next has to wait.
@@ -205,7 +206,7 @@ fn Daemon.follow_schedule(edit self) {
 
   // A run's start is saved first, so that it counts even if the run brings the daemon down.
   claim before Shell.start(_, launch) {
-    if launch is :run(name, _) and not old @is_disk_slow {
+    if launch is :run(name, _) and not old @saves_start_afterward {
       store.save failed _
         or (last Daemon.observe returned observed
           and last store.save(_, saved, _) returned _
@@ -215,15 +216,15 @@ fn Daemon.follow_schedule(edit self) {
 
   // The exception is the one run that follows a wait of over a minute. It isn't called off, and its
   // start is saved straight afterward.
-  claim if @is_disk_slow and not old @is_disk_slow {
+  claim if @saves_start_afterward and not old @saves_start_afterward {
     Daemon.must_call_off returned true
       and any Clock.monotonic() returned now { now - @last_reading.steady > 1m }
   }
 
-  claim if old @is_disk_slow { Daemon.must_call_off never called }
+  claim if old @saves_start_afterward { Daemon.must_call_off never called }
   claim after Shell.start(_, launch) returned _ {
     if launch is :run(_, _) {
-      not @is_disk_slow and (store.save called) == old @is_disk_slow
+      not @saves_start_afterward and (store.save called) == old @saves_start_afterward
     }
   }
 
@@ -237,22 +238,38 @@ fn Daemon.follow_schedule(edit self) {
   if @schedule.activity is :stopping { @shell.stop() }
   earlier = @schedule
   launch = @schedule.advance(conditions) else return
-  if launch is :run(_, definition) and not @is_disk_slow {
-    @save()
-    if @must_call_off(definition) {
-      @is_disk_slow = Clock.monotonic() - @last_reading.steady > max_gap_in_checks
-      @schedule = earlier  // The next `observe` forgets any passes that have gone stale.
-      @save()
-      return
-    }
+  match take launch {
+    :check(line) => @shell.start(:check(line))
+    :run(name, definition) if @saves_start_afterward => @run_then_save(name, definition)
+    :run(name, definition) => @save_then_run(name, definition, earlier)
   }
+}
 
-  @shell.start(launch)
-  if launch is :run(name, _) {
-    Log.line("{name}: started")
-    if @is_disk_slow { @save() }
-    @is_disk_slow = false
-  }
+// The ordinary way to start a run. If it's called off, the schedule goes back to `earlier`.
+fn Daemon.save_then_run(
+  edit self,
+  name: Name,
+  take definition: Definition,
+  take earlier: Schedule,
+) {
+  @save()
+  if not @must_call_off(definition) { return @start_run(name, definition) }
+
+  @saves_start_afterward = @was_held_up(Clock.monotonic())
+  @schedule = earlier  // The next `observe` forgets any passes that have gone stale.
+  @save()
+}
+
+// The way to start the one run that follows a very slow save. Nothing can call it off.
+fn Daemon.run_then_save(edit self, name: Name, take definition: Definition) {
+  @start_run(name, definition)
+  @save()
+  @saves_start_afterward = false
+}
+
+fn Daemon.start_run(edit self, name: Name, take definition: Definition) {
+  @shell.start(:run(name, definition))
+  Log.line("{name}: started")
 }
 
 // Saving a run's start takes time, in which the daemon may have to stop, or the grounds for
@@ -266,10 +283,9 @@ fn Daemon.must_call_off(edit self, definition: Definition) -> Bool {
 
   is_stopping = @must_stop()  // This may wait for the disk, so the clocks are read after it.
   reading = clocks.read()
-  was_held_up = reading.steady - @last_reading.steady > max_gap_in_checks
   is_stopping
     or reading.has_jumped_since(@last_reading)
-    or (was_held_up and not definition.checks.is_empty())
+    or (@was_held_up(reading.steady) and not definition.checks.is_empty())
 }
 
 fn Daemon.must_stop(edit self) -> Bool {
@@ -380,8 +396,7 @@ fn Daemon.observe(edit self) -> Conditions {
     @awake_since = reading.steady
   }
 
-  is_checking = @schedule.activity.is_in_checks()
-  if is_checking and reading.steady - @last_reading.steady > max_gap_in_checks { @schedule.wake() }
+  if @schedule.activity.is_in_checks() and @was_held_up(reading.steady) { @schedule.wake() }
   if @schedule.rewind(reading.wall) { @needs_save = true }
   if @options.alerts is not none {
     @alerter.times_late =
@@ -390,6 +405,11 @@ fn Daemon.observe(edit self) -> Conditions {
 
   @last_reading = reading
   Conditions { now: reading.wall, load: read_load(@options.max_load, @has_settled()) }
+}
+
+// Whether so long has gone by since the last reading that a check's pass would be stale.
+fn Daemon.was_held_up(self, now: MonotonicTime) -> Bool {
+  now - @last_reading.steady > max_gap_in_checks
 }
 
 fn Daemon.has_settled(self) -> Bool { @last_reading.steady - @awake_since >= @options.settle }

@@ -115,7 +115,7 @@ fn Daemon.collect_alert(edit self) {
   Log.line("the alert {system.unquoted_line(explain.ending(outcome.ending))}")
   if outcome.is_success() {
     @save()
-    @alerter.waits_out_checks = Clock.monotonic() - @last_reading.steady > max_gap_in_checks
+    @alerter.waits_out_checks = @was_held_up(Clock.monotonic())
   } else {
     @alerter.no_alert_before = Clock.monotonic() + @options.poll
   }
