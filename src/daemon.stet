@@ -72,58 +72,60 @@ type Daemon {
 // cut short by that has no result, even if it then exits with 0, so it's still due at the next
 // start.
 pub fn run(edit server: Server, file: Path, take lock: Lock, options: Options) -> u8 {
+  var daemon = Daemon.new(file, lock, options)
+  while not daemon.must_stop() {
+    daemon.work()
+    has_run_to_start = daemon.answer_clients(edit server)
+    daemon.collect_alert()
+    daemon.alert_if_owed()
+    daemon.wait(edit server, if has_run_to_start { 0s } else { daemon.time_to_wait() })
+  }
+
+  daemon.shut_down()
+  if daemon.has_lost_lock() { 1 } else { 0 }
+}
+
+// Picks up from what the last daemon saved.
+fn Daemon.new(file: Path, take lock: Lock, options: Options) -> Daemon {
   start = clocks.read()
-  var daemon = Daemon {
+  var schedule = Schedule.new(store.read(file))
+  schedule.record_restart()
+  Daemon {
     options,
     file,
     lock,
-    schedule: Schedule.new(store.read(file)),
+    schedule,
     shell: Shell.new(options.home),
     next_round: start.steady,
     last_reading: start,
     awake_since: start.steady,
     alerter: Alerter.new(options, start.steady),
   }
-
-  daemon.schedule.record_restart()
-  while not daemon.must_stop() {
-    daemon.work()
-
-    // Replies are only written during a wait. So a run that's asked for is left to the next turn,
-    // after a wait of no length, or its client would have to wait for its start to be saved.
-    var is_run_asked_for = false
-    while server.next() is some(call) {
-      server.reply(call.client, daemon.answer(call.request))
-      if call.request is :run(_) { is_run_asked_for = true }
-      if not is_run_asked_for { daemon.follow_schedule() }
-    }
-
-    daemon.collect_alert()
-    daemon.alert_if_owed()
-    limit = if is_run_asked_for { 0s } else { daemon.time_to_wait(Clock.monotonic()) }
-    tasks.limit_waits(limit, () => {
-      tasks.cancel_when_with(edit server, () => daemon.wait(), (edit lent) => lent.wait())
-    })
-  }
-
-  daemon.collect_alert()
-  if daemon.needs_save { daemon.save() }
-  daemon.shut_down()
-  if daemon.has_lost_lock() { 1 } else { 0 }
 }
 
-fn Daemon.time_to_wait(self, now: MonotonicTime) -> Duration {
+fn Daemon.time_to_wait(self) -> Duration {
+  now = Clock.monotonic()
   if @options.alerts is none { return @next_round - now }
   min(@next_round, @alerter.next_wake(now)) - now
 }
 
-// Waits until a command or an alert has ended.
-fn Daemon.wait(edit self) {
+// Writes the replies, and waits until a client needs attention or a command or an alert has ended.
+fn Daemon.wait(edit self, edit server: Server, limit: Duration) {
+  tasks.limit_waits(limit, () => {
+    tasks.cancel_when_with(edit server, () => @wait_for_ending(), (edit lent) => lent.wait())
+  })
+}
+
+fn Daemon.wait_for_ending(edit self) {
   tasks.cancel_when_with(edit @alerter.notifier, () => @shell.wait(), (edit lent) => lent.wait())
 }
 
-// Neither side can be canceled, so both are stopped at once, and this waits for both.
+// Saves what's left to save, and then stops any command and any alert.
 fn Daemon.shut_down(edit self) {
+  @collect_alert()
+  if @needs_save { @save() }
+
+  // Neither side can be canceled, so both are stopped at once, and this waits for both.
   tasks.cancel_when_with(
     edit @alerter.notifier,
     () => @shell.shut_down(),

@@ -1,6 +1,20 @@
 // How the daemon answers its clients' requests.
 part of daemon
 
+// Answers each request that has arrived, and returns whether any asked for a run. Replies are only
+// written during a wait. So the caller has to make a wait of no length before it starts that run,
+// or the client would have to wait for its start to be saved.
+fn Daemon.answer_clients(edit self, edit server: Server) -> Bool {
+  var is_run_asked_for = false
+  while server.next() is some(call) {
+    server.reply(call.client, @answer(call.request))
+    if call.request is :run(_) { is_run_asked_for = true }
+    if not is_run_asked_for { @follow_schedule() }
+  }
+
+  is_run_asked_for
+}
+
 fn Daemon.answer(edit self, request: Request) -> Reply {
   // No chore is touched but the one that the request names.
   claim before Schedule.add(name: name) { request is :add(entry) and name == entry.name }
