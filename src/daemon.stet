@@ -10,11 +10,11 @@ import ./clocks
 import ./control { Server }
 import ./explain
 import ./load
-import ./lock { Lock }
+import ./state/lock { Lock }
 import ./protocol { Reply, Request }
 import ./schedule { Conditions, Name, Refusal, Schedule }
 import ./shell { Notifier, Shell }
-import ./store
+import ./state/store
 
 const load_file: Path = "/proc/loadavg"
 

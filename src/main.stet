@@ -18,11 +18,11 @@ import ./control
 import ./daemon
 import ./explain
 import ./load
-import ./lock { Lock }
+import ./state/lock { Lock }
 import ./protocol { Entry, Named, Request }
 import ./schedule { Name }
 import ./shell
-import ./store
+import ./state/store
 
 // No command is started but the one that the schedule has just chosen, and that only once.
 claim before shell.Shell.start(_, launch) inside daemon.Daemon.follow_schedule {

@@ -4,7 +4,7 @@ import io
 import json { Json }
 import tasks
 import ./lock { Lock }
-import ./schedule { Chores }
+import ../schedule { Chores }
 
 data Saved { chores: Chores }
 
