@@ -3,14 +3,12 @@ import children
 import cli
 import conns
 import exec
-import file_details
 import io
 import net
 import settings
 import sockets
 import system
 import tasks
-import unix { Process }
 import ./alerts
 import ./chore { Definition, ShellLine }
 import ./clocks
@@ -18,10 +16,10 @@ import ./control
 import ./daemon
 import ./explain
 import ./load
-import ./state/lock { Lock }
 import ./protocol { Entry, Named, Request }
 import ./schedule { Name }
 import ./shell
+import ./state/folder as state_folder
 import ./state/store
 
 // No command is started but the one that the schedule has just chosen, and that only once.
@@ -215,88 +213,11 @@ fn entry(name: Name, command: ShellLine, options: ChoreOptions) -> Entry {
   Entry { name, chore: Definition { command, period, grace, checks, timeout, late_after } }
 }
 
-const writable_by_others = 0o022
-const searchable_by_others = 0o011
-const usable_by_others = 0o066
-
-fn state_folder() -> Path {
-  settings.path("XDG_STATE_HOME/chores")
-    else settings.path("HOME/.local/state/chores")
-    else fail settings.invalid("HOME", "it isn't set")
-}
-
 fn report_error(message: Str) -> u8 { io.report(1, "chores: {system.unquoted_line(message)}") }
 
-// Whoever can write in the state folder can swap the saved chores for commands of their own.
-fn is_own_folder(folder: Path) -> Bool {
-  claim if succeeds {
-    result
-      == (last file_details.metadata(folder, true) returned some(found)
-        and last Process.user returned owner
-        and found.user == owner
-        and (found.mode & 0o022) == 0)
-  }
-
-  details = file_details.metadata(folder, follow: true) else return false
-  details.user == Process.user() and (details.mode & writable_by_others) == 0
-}
-
-// The daemon saves a private file, but one that was copied in by hand may have any mode or owner.
-fn is_out_of_reach(folder: Path, file: Path) -> Bool {
-  claim if succeeds and result {
-    last file_details.metadata(file, true) returned none
-      or (last file_details.metadata(folder, true) returned some(outer)
-        and (outer.mode & 0o011) == 0)
-      or (last file_details.metadata(file, true) returned some(found)
-        and last Process.user returned owner
-        and found.user == owner
-        and (found.mode & 0o066) == 0)
-  }
-
-  around = file_details.metadata(folder, follow: true) else return false
-  if (around.mode & searchable_by_others) == 0 { return true }
-  details = file_details.metadata(file, follow: true) else return true
-  details.user == Process.user() and (details.mode & usable_by_others) == 0
-}
-
-fn report_exposed(folder: Path, how: Str) -> u8 {
-  report_error(
-    "other users can {how} {folder.display()}; check its chores.json, and then chmod the folder to 700"
-  )
-}
-
-// Another daemon has the lock or the socket.
-type Occupied { reason: Text }
-
-// How long a new daemon waits for that one to exit, and how often it tries.
-const takeover_wait = 15s
-const takeover_interval = 100ms
-
-fn serve(folder: Path, options: DaemonOptions) -> u8 {
-  claim before daemon.run(_, saved, _, _) {
-    last is_own_folder(folder) returned true and last is_out_of_reach(folder, saved) returned true
-  }
-
-  file: Path = "{folder}/chores.json"
-  if not is_own_folder(folder) { return report_exposed(folder, "write in") }
-  is_private = is_out_of_reach(folder, file) catch e { fail store.explain_unreadable(file, e) }
-  if not is_private { return report_exposed(folder, "open the chores in") }
-
-  lock = Lock.acquire(folder) catch io.Error { reason: :busy, .. } {
-    fail Occupied { reason: "the daemon is already running" }
-  }
-
-  // A daemon whose lock was deleted still has the socket, and only notices at its next turn.
-  socket: Path = "{folder}/socket"
-  var server = control.Server.listen(socket) catch e {
-    if e.source is not :system or e.code != "in_use" { fail e }
-    control.nudge(socket)
-    fail Occupied { reason: "{e}" }
-  }
-
-  home = settings.path("HOME") else fail settings.invalid("HOME", "it isn't set")
-  daemon_options = daemon.Options {
-    home,
+fn daemon_options(options: DaemonOptions) -> daemon.Options {
+  daemon.Options {
+    home: settings.path("HOME") else fail settings.invalid("HOME", "it isn't set"),
     max_load: options.max_load,
     poll: options.poll,
     settle: options.settle,
@@ -304,34 +225,32 @@ fn serve(folder: Path, options: DaemonOptions) -> u8 {
       alerts.Policy { command, patience: options.patience, remind: options.remind }
     }),
   }
-
-  daemon.run(edit server, file, lock, daemon_options)
 }
 
-// Each try starts from the top, since the folder may have been changed or deleted meanwhile.
-fn serve_once_free(folder: Path, options: DaemonOptions) -> u8 {
-  io.make_private_folders(folder)
-  deadline = Clock.monotonic() + takeover_wait
-  loop {
-    return serve(folder, options) catch Occupied(occupied) {
-      if Clock.monotonic() >= deadline { return report_error(occupied.reason) }
-      if tasks.sleep(takeover_interval) is not :woke { return 0 }
-      if not io.exists(folder) { io.make_private_folders(folder) }
-      continue
-    }
+fn serve(folder: Path, options: DaemonOptions) -> u8 {
+  claim before daemon.run(_, saved, _, _) {
+    last state_folder.is_own_folder(folder) returned true
+      and last state_folder.is_out_of_reach(folder, saved) returned true
   }
+
+  taken = state_folder.take_over(folder) catch state_folder.Unavailable(refusal) {
+    return report_error(refusal.reason)
+  }
+
+  var held = taken else return 0
+  daemon.run(edit held.server, held.file, take held.lock, daemon_options(options))
 }
 
 fn serve_until_signal(folder: Path, options: DaemonOptions) -> u8 {
   (exit_code, _) = sockets.until_signal([:term, :int, :hup], shell.stop_grace * 3, () => {
-    serve_once_free(folder, options)
+    serve(folder, options)
   })
 
   exit_code
 }
 
 fn send(folder: Path, request: Request) -> u8 {
-  reply = control.send_request("{folder}/socket", request) catch e {
+  reply = control.send_request(state_folder.socket_in(folder), request) catch e {
     return report_error("no answer from the daemon; is `chores daemon` running? ({e})")
   }
 
@@ -343,7 +262,7 @@ fn send(folder: Path, request: Request) -> u8 {
 
 fn main() -> u8 {
   action = cli.read<Action>("chores") catch e { return cli.report(e) }
-  folder = state_folder() catch e { return settings.report(e) }
+  folder = state_folder.locate() catch e { return settings.report(e) }
   match action {
     :daemon(options) => serve_until_signal(folder, options) catch e { report_error("{e}") }
     :add(name, command, options) => send(folder, :add(entry(name, command, options)))
