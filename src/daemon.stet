@@ -10,10 +10,10 @@ import ./clocks
 import ./control { Server }
 import ./explain
 import ./load
-import ./state/lock { Lock }
 import ./protocol { Reply, Request }
 import ./schedule { Conditions, Name, Refusal, Schedule }
 import ./shell { Notifier, Shell }
+import ./state/lock { Lock }
 import ./state/store
 
 const load_file: Path = "/proc/loadavg"
